@@ -1,0 +1,14 @@
+# Notes
+
+## Open questions
+- SPEC.md doesn't say where supplied rows go. They become the top rows, in the order given.
+- It doesn't say how small a "small subsquare" is. Those of 2 by 2 and of 3 by 3 are counted.
+- It labels the walk's results as approximately uniform, which wouldn't be true of a very short walk. So a caller can make the walk longer, but not shorter.
+
+## Rules that must always hold
+1. Every square that I get has each of my symbols exactly once in every row and every column. I never see a flawed grid.
+2. The rows that I supply come back unchanged, and rows that can be completed are never refused.
+3. If my rows clash, I'm told every cell that clashes, and no other.
+4. The walk can give me any square, and each about as often as any other.
+5. A square from the walk is labeled as approximately uniform, and no other square is.
+6. A count of subsquares is exact.

@@ -1,0 +1,58 @@
+// Latin squares whose symbols are the numbers from 0 up. The algorithms work on these, and
+// latin.stet translates to and from the caller's symbols.
+import random { Rng }
+
+pub type Grid { pub readonly rows: List<List<u32>> }
+  claim is_latin(@rows)
+
+pub fn Grid.new(take rows: List<List<u32>>) -> Grid {
+  proved require is_latin(rows)
+  claim result.rows == old rows
+
+  Grid { rows }
+}
+
+pub fn Grid.order(self) -> Size { @rows.size }
+
+// Returns the grid with its rows, its columns and its symbols each put in a random order.
+pub fn Grid.shuffled(self, edit rng: Rng) -> Grid {
+  claim result.order() == @order()
+
+  order = @order()
+  rows = permutation(order, edit rng)
+  columns = permutation(order, edit rng)
+  symbols = permutation(order, edit rng)
+  Grid { rows: rows.map(row => columns.map(column => symbols[@rows[row][column]])) }
+}
+
+// Returns the numbers below `order`, in a random order.
+pub fn permutation(order: Size, edit rng: Rng) -> List<u32> {
+  claim result.size == order
+  claim every i in 0..order { result[i] < order }
+  claim every i in 0..order {
+    every j in 0..order { i == j or result[i] != result[j] }
+  }
+
+  var numbers = List.filled_by(order, i => u32(i))
+  rng.shuffle(edit numbers)
+  numbers
+}
+
+// Whether each row has `order` numbers, all of them below `order`.
+pub spec fn has_full_rows(rows: [List<u32>], order: Int) -> Bool {
+  every row in 0..rows.size {
+    rows[row].size == order and every column in 0..order { rows[row][column] < order }
+  }
+}
+
+// Whether these are full rows, with no number twice in a row or a column.
+pub spec fn is_rectangle(rows: [List<u32>], order: Int) -> Bool {
+  has_full_rows(rows, order) and every row in 0..rows.size {
+    every column in 0..order {
+      (every other in 0..order { other == column or rows[row][other] != rows[row][column] })
+        and every other in 0..rows.size { other == row or rows[other][column] != rows[row][column] }
+    }
+  }
+}
+
+pub spec fn is_latin(rows: [List<u32>]) -> Bool { is_rectangle(rows, rows.size) }

@@ -29,3 +29,13 @@ test "is_latin_square rejects each way of being wrong" {
   expect not is_latin_square([1, 2], [[1, 2]])
   expect not is_latin_square([1, 2], [[1, 2, 3], [2, 1, 4]])
 }
+
+// Pearson's chi-squared statistic, for counts that should all be equal. For fair counts it's close
+// to the number of counts, with a standard deviation of the square root of twice that.
+pub fn chi_squared(counts: [Int]) -> F64 {
+  expected = F64(counts.sum()) / F64(counts.size)
+  var total = 0.0
+  for count in counts { total += (F64(count) - expected).powi(2) / expected }
+
+  total
+}

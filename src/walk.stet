@@ -1,0 +1,112 @@
+// The random walk of Jacobson and Matthews, from "Generating uniformly distributed random Latin
+// squares" (Journal of Combinatorial Designs, 1996).
+//
+// Picture a square as a cube of weights, with a 1 at (row, column, symbol) if that cell holds that
+// symbol and a 0 elsewhere, so that each line through the cube adds up to 1. A move picks a box in
+// the cube, and adds 1 and -1 to alternate corners, which leaves every line's total as it was. One
+// corner may end up at -1. That's the flaw, and the next move starts from it.
+//
+// The cube isn't stored. Three planes say where each line's 1 is, so a move takes constant time.
+import random { Rng }
+import ./grid { Grid }
+
+// For each line of the cube that runs in one direction, the position of its 1.
+type Plane = List<List<u32>>
+
+// A flaw only exists inside `step`, so a Walk always stands on a Latin square.
+pub type Walk { planes: Planes }
+
+type Planes {
+  symbol_at: Plane,  // by row and column
+  column_of: Plane,  // by row and symbol
+  row_of: Plane,     // by column and symbol
+}
+
+// A move's box, along one axis. The move adds 1 at `near`, and takes away the 1 at `far`. A line
+// through a flaw has a second 1, at `kept`. If there's no flaw, `kept` is the same as `near`.
+data Edge { near: u32, far: u32, kept: u32 }
+
+data Move { row: Edge, column: Edge, symbol: Edge }
+
+// Starts at the square in which each row is the one above it, moved one place to the left.
+pub fn Walk.new(order: Size) -> Walk {
+  sums = List.filled_by(order, a => {
+    List.filled_by(order, b => u32(if a + b < order { a + b } else { a + b - order }))
+  })
+
+  differences = List.filled_by(order, a => {
+    List.filled_by(order, b => u32(if a <= b { b - a } else { b - a + order }))
+  })
+
+  Walk { planes: Planes { symbol_at: sums, column_of: differences, row_of: differences } }
+}
+
+pub fn Walk.order(self) -> Size { @planes.symbol_at.size }
+
+pub fn Walk.grid(self) -> Grid { Grid.new(@planes.symbol_at) }
+
+// Moves until it next stands on a Latin square, which takes about `order` moves.
+//
+// Measure a walk in these steps, and never in moves. Stopping at the first square after a fixed
+// number of moves would favor the squares that take longest to get to, however long the walk.
+pub fn Walk.step(edit self, edit rng: Rng) {
+  if @order() < 2 { return }  // There's no other square to go to.
+
+  var move = @planes.first_move(edit rng)
+  loop {
+    back = @planes.apply(move)
+    if not back.starts_at_flaw() { return }
+    move = back.with_random_ends(edit rng)
+  }
+}
+
+// Picks one of the cube's zeros, each equally likely. The 1s in line with it settle the box.
+fn Planes.first_move(self, edit rng: Rng) -> Move {
+  order = @symbol_at.size
+  row = u32(rng.below(order))
+  column = u32(rng.below(order))
+  present = @symbol_at[row][column]
+  other = u32(rng.below(order - 1))
+  symbol = if other < present { other } else { other + 1 }
+  Move {
+    row: Edge { near: row, far: @row_of[column][symbol], kept: row },
+    column: Edge { near: column, far: @column_of[row][symbol], kept: column },
+    symbol: Edge { near: symbol, far: present, kept: symbol },
+  }
+}
+
+// Makes a move, and returns the move that would undo it.
+fn Planes.apply(edit self, move: Move) -> Move {
+  Move {
+    row: turn(edit @row_of, move.column, move.symbol, move.row),
+    column: turn(edit @column_of, move.row, move.symbol, move.column),
+    symbol: turn(edit @symbol_at, move.row, move.column, move.symbol),
+  }
+}
+
+// Makes a move in one plane, which is indexed along x and y and holds positions along z. Returns
+// the z edge as it's seen from the box's far corner.
+fn turn(edit plane: Plane, x: Edge, y: Edge, z: Edge) -> Edge {
+  displaced = plane[x.far][y.far]
+  plane[x.near][y.near] = z.kept
+  plane[x.near][y.far] = z.far
+  plane[x.far][y.near] = z.far
+  plane[x.far][y.far] = z.near
+  Edge { near: z.far, far: z.near, kept: displaced }
+}
+
+fn Move.starts_at_flaw(self) -> Bool { @symbol.kept != @symbol.near }
+
+// Each of the three lines through a flaw has two 1s. This picks which one the move takes away.
+fn Move.with_random_ends(self, edit rng: Rng) -> Move {
+  coins = rng.next()
+  Move {
+    row: @row.swapped_if((coins & 1) != 0),
+    column: @column.swapped_if((coins & 2) != 0),
+    symbol: @symbol.swapped_if((coins & 4) != 0),
+  }
+}
+
+fn Edge.swapped_if(self, swaps: Bool) -> Edge {
+  if swaps { Edge { near: @near, far: @kept, kept: @far } } else { self }
+}

@@ -7,14 +7,18 @@
 // corner may end up at -1. That's the flaw, and the next move starts from it.
 //
 // The cube isn't stored. Three planes say where each line's 1 is, so a move takes constant time.
+
+part proofs/walk
+
 import random { Rng }
-import ./grid { Grid }
+import ./grid { Grid, has_full_rows, is_latin }
 
 // For each line of the cube that runs in one direction, the position of its 1.
 type Plane = List<List<u32>>
 
 // A flaw only exists inside `step`, so a Walk always stands on a Latin square.
 pub type Walk { planes: Planes }
+  claim @planes.is_proper()
 
 type Planes {
   symbol_at: Plane,  // by row and column
@@ -30,6 +34,8 @@ data Move { row: Edge, column: Edge, symbol: Edge }
 
 // Starts at the square in which each row is the one above it, moved one place to the left.
 pub fn Walk.new(order: Size) -> Walk {
+  claim result.order() == order
+
   sums = List.filled_by(order, a => {
     List.filled_by(order, b => u32(if a + b < order { a + b } else { a + b - order }))
   })
@@ -43,25 +49,39 @@ pub fn Walk.new(order: Size) -> Walk {
 
 pub fn Walk.order(self) -> Size { @planes.symbol_at.size }
 
-pub fn Walk.grid(self) -> Grid { Grid.new(@planes.symbol_at) }
+pub fn Walk.grid(self) -> Grid {
+  claim result.order() == @order()
+
+  proof proper_is_latin(@planes)
+  Grid.new(@planes.symbol_at)
+}
 
 // Moves until it next stands on a Latin square, which takes about `order` moves.
 //
 // Measure a walk in these steps, and never in moves. Stopping at the first square after a fixed
 // number of moves would favor the squares that take longest to get to, however long the walk.
 pub fn Walk.step(edit self, edit rng: Rng) {
+  claim @order() == (old self).order()
+
   if @order() < 2 { return }  // There's no other square to go to.
 
   var move = @planes.first_move(edit rng)
   loop {
+    invariant @planes.allows(move) and @planes.symbol_at.size == old @planes.symbol_at.size
+
     back = @planes.apply(move)
+    proof no_flaw_is_proper(@planes, back)
     if not back.starts_at_flaw() { return }
     move = back.with_random_ends(edit rng)
+    proof either_end_is_allowed(@planes, back, move)
   }
 }
 
 // Picks one of the cube's zeros, each equally likely. The 1s in line with it settle the box.
 fn Planes.first_move(self, edit rng: Rng) -> Move {
+  proved require @is_proper()
+  claim @allows(result)
+
   order = @symbol_at.size
   row = u32(rng.below(order))
   column = u32(rng.below(order))
@@ -77,16 +97,49 @@ fn Planes.first_move(self, edit rng: Rng) -> Move {
 
 // Makes a move, and returns the move that would undo it.
 fn Planes.apply(edit self, move: Move) -> Move {
-  Move {
+  proved require @allows(move)
+  claim @symbol_at.size == old @symbol_at.size
+  claim @allows(result) and @hold_far_ends(result)
+
+  proof corners_hold_ones(self, move)
+  back = Move {
     row: turn(edit @row_of, move.column, move.symbol, move.row),
     column: turn(edit @column_of, move.row, move.symbol, move.column),
     symbol: turn(edit @symbol_at, move.row, move.column, move.symbol),
   }
+
+  spec order = @symbol_at.size
+  prove every row in 0..order {
+    every column in 0..order {
+      every symbol in 0..order { @agree_at(back, row, column, symbol) }
+    }
+  } by {
+    prove (old self).agree_at(move, row, column, symbol)
+    change_is_symmetric(move, row, column, symbol)
+  }
+
+  back
 }
 
 // Makes a move in one plane, which is indexed along x and y and holds positions along z. Returns
 // the z edge as it's seen from the box's far corner.
 fn turn(edit plane: Plane, x: Edge, y: Edge, z: Edge) -> Edge {
+  spec order = old plane.size
+  proved require has_full_rows(plane, plane.size)
+  proved require x.fits(plane.size) and y.fits(plane.size) and z.fits(plane.size)
+  proved require plane[x.near][y.far] == z.near and plane[x.far][y.near] == z.near
+  claim plane.size == order and has_full_rows(plane, order)
+  claim result.near == z.far and result.far == z.near and result.kept == (old plane)[x.far][y.far]
+  claim plane[x.far][y.far] == result.far
+  claim every a in 0..order {
+    every b in 0..order {
+      every c in 0..order {
+        before = weight(old plane, x.near, y.near, z, a, b, c)
+        weight(plane, x.far, y.far, result, a, b, c) == before + change(x, y, z, a, b, c)
+      }
+    }
+  }
+
   displaced = plane[x.far][y.far]
   plane[x.near][y.near] = z.kept
   plane[x.near][y.far] = z.far
@@ -99,6 +152,8 @@ fn Move.starts_at_flaw(self) -> Bool { @symbol.kept != @symbol.near }
 
 // Each of the three lines through a flaw has two 1s. This picks which one the move takes away.
 fn Move.with_random_ends(self, edit rng: Rng) -> Move {
+  claim result.has_ends_of(self)
+
   coins = rng.next()
   Move {
     row: @row.swapped_if((coins & 1) != 0),

@@ -12,6 +12,7 @@ part src/proofs/latin
 
 import random { Rng }
 import ./src/grid { Grid, is_latin }
+import ./src/subsquares
 import ./src/walk { Walk }
 
 pub type Square<T: Key + Copy> { pub readonly symbols: List<T>, grid: Grid }
@@ -88,6 +89,15 @@ pub fn Square.rows(self) -> List<List<T>> {
   proof naming_keeps_it_latin(@symbols, @grid.rows, rows)
   rows
 }
+
+// Counts the ways to pick two rows and two columns whose four cells hold just two symbols. These
+// are also called intercalates. Shuffling rows, columns or symbols never changes the count, so it
+// shows how well a square is mixed: a large uniform one has about order * (order - 1) / 4.
+pub fn Square.count_2x2_subsquares(self) -> Int { subsquares.count_2x2(@grid) }
+
+// Counts the ways to pick three rows and three columns whose nine cells hold just three symbols.
+// Most uniform squares have none.
+pub fn Square.count_3x3_subsquares(self) -> Int { subsquares.count_3x3(@grid) }
 
 // Gives each symbol its position in the list as a number.
 fn number_symbols<T: Key + Copy>(symbols: [T]) -> Map<T, u32> {

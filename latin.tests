@@ -58,3 +58,29 @@ test "all the squares of orders 2, 3 and 4 are drawn equally often" {
   expect draws.size == squares
   expect chi_squared(draws.values()) < limit
 }
+
+// Of the 161,280 squares of order 5, 17,280 are shuffles of the cyclic one and have no 2 by 2
+// subsquare. The rest have four. A walk that was measured in moves would fail this.
+test "the two families of order 5 are drawn in proportion to their sizes" {
+  var rng = random.new(1), draws = Map<Int, Int>()
+  for _ in 0..2800 {
+    draws.increment(draw(numbers(5), edit rng).square.count_2x2_subsquares())
+  }
+
+  expect draws.keys().sorted() == [0, 4]
+  expect draws.get(0) is some(cyclic) and 235 <= cyclic <= 365  // 300, within four deviations.
+}
+
+// At orders 31 and 33 the walk starts with none of size 2, and at 33 with 121 of size 3.
+test "a larger square has about as many subsquares as a uniform one" {
+  order = each(31, 33)
+  var rng = random.new(1), small = 0, large = 0
+  for _ in 0..10 {
+    square = draw(numbers(order), edit rng).square
+    small += square.count_2x2_subsquares()
+    large += square.count_3x3_subsquares()
+  }
+
+  expect (small / 10 - order * (order - 1) / 4).abs() <= 20
+  expect large <= 5
+}

@@ -11,7 +11,8 @@ pub module
 part src/proofs/latin
 
 import random { Rng }
-import ./src/grid { Grid, is_latin }
+import ./src/clashes { are_the_clashes, clashes_at, clashing_cells }
+import ./src/grid { Grid, has_full_rows, is_latin, is_rectangle }
 import ./src/subsquares
 import ./src/walk { Walk }
 
@@ -29,7 +30,15 @@ pub table Distribution  | label: Str {
   approximately_uniform | "approximately uniform"
 }
 
-pub type Refusal = repeated_symbol(RepeatedSymbol)
+pub type Refusal =
+  | repeated_symbol(RepeatedSymbol)
+  | too_many_rows
+  | too_few_rows
+  | wrong_length(Size)    // The first row that doesn't have a cell for each symbol.
+  | unknown_symbol(Cell)  // The first cell that holds something other than one of the symbols.
+  | clash(List<Cell>)     // Every cell that matches another in its row or column, in reading order.
+
+pub type Cell = clashes.Cell
 
 // Two positions in the list of symbols that hold the same one.
 pub data RepeatedSymbol { first: Size, second: Size }
@@ -38,8 +47,22 @@ Refusal is Shown {
   fn text(self) -> Text {
     match self {
       :repeated_symbol(repeat) => "symbols {repeat.first} and {repeat.second} are the same"
+      :too_many_rows => "there are more rows than symbols"
+      :too_few_rows => "there are fewer rows than symbols"
+      :wrong_length(row) => "row {row} doesn't have one cell for each symbol"
+      :unknown_symbol(cell) => "{cell} isn't one of the symbols"
+      :clash(cells) => "these cells clash: {list_briefly(cells)}"
     }
   }
+}
+
+// A large square can have millions of clashes, which would swamp a log.
+const max_cells_in_message = 12
+
+fn list_briefly(cells: [Cell]) -> Text {
+  listed = cells.first_items(max_cells_in_message).map(cell => "{cell}").join("; ")
+  left_out = cells.size - max_cells_in_message
+  if left_out > 0 { "{listed}; and {left_out} more" } else { listed }
 }
 
 // Draws one of all the Latin squares on these symbols, by a Jacobson-Matthews walk of
@@ -73,6 +96,18 @@ pub fn draw<T: Key + Copy>(symbols: [T], edit rng: Rng, extra_steps: Size = 0) -
 // over five times that.
 pub fn standard_steps(order: Size) -> Int { 8 * order * order.bit_width() }
 
+// Checks a whole square that came from elsewhere, so that its subsquares can be counted.
+pub fn Square.of(symbols: [T], rows: [List<T>]) -> Square<T> fails Refusal {
+  claim succeeds == (can_start_square(symbols, rows) and rows.size == symbols.size)
+  claim if succeeds { result.symbols == symbols and result.rows() == rows }
+  claim if has_clash(symbols, rows) { fails Refusal.clash(_) }
+  claim if fails Refusal.clash(cells) { are_the_clashes(cells, rows, symbols.size) }
+
+  numbered = check_rows(symbols, rows)
+  if rows.size < symbols.size { fail :too_few_rows }
+  Square { symbols, grid: Grid.new(numbered) }
+}
+
 // The number of symbols, which is also the number of rows and of columns.
 pub fn Square.order(self) -> Size { @symbols.size }
 
@@ -99,9 +134,62 @@ pub fn Square.count_2x2_subsquares(self) -> Int { subsquares.count_2x2(@grid) }
 // Most uniform squares have none.
 pub fn Square.count_3x3_subsquares(self) -> Int { subsquares.count_3x3(@grid) }
 
+// Returns the rows as numbers, if they can be the top rows of a Latin square.
+fn check_rows<T: Key + Copy>(symbols: [T], rows: [List<T>]) -> List<List<u32>> fails Refusal {
+  claim succeeds == can_start_square(symbols, rows)
+  claim if succeeds {
+    is_rectangle(result, symbols.size) and stand_for(result, symbols, rows)
+  }
+
+  claim if has_clash(symbols, rows) { fails Refusal.clash(_) }
+  claim if fails Refusal.clash(cells) { are_the_clashes(cells, rows, symbols.size) }
+
+  numbered = number_rows(symbols, rows)
+  cells = clashing_cells(numbered, symbols.size)
+  proof numbering_keeps_clashes(numbered, symbols, rows)
+  if not cells.is_empty() { fail :clash(cells) }
+  numbered
+}
+
+fn number_rows<T: Key + Copy>(symbols: [T], rows: [List<T>]) -> List<List<u32>> fails Refusal {
+  claim succeeds == are_full_rows(symbols, rows)
+  claim if succeeds { stand_for(result, symbols, rows) }
+  claim never fails Refusal.clash(_)
+
+  numbers = number_symbols(symbols)
+  if rows.size > symbols.size { fail :too_many_rows }
+
+  var numbered = List<List<u32>>()
+  for row, entries in rows {
+    invariant stand_for(numbered, symbols, rows[..row])
+
+    if entries.size != symbols.size { fail :wrong_length(row) }
+
+    var line = List<u32>()
+    for column, entry in entries {
+      invariant line.size == column
+        and every i in 0..column { line[i] < symbols.size and symbols[line[i]] == entries[i] }
+
+      line.push(numbers.get(entry) else fail :unknown_symbol(Cell { row, column }))
+    }
+
+    numbered.push(line)
+  }
+
+  numbered
+}
+
 // Gives each symbol its position in the list as a number.
 fn number_symbols<T: Key + Copy>(symbols: [T]) -> Map<T, u32> {
   claim fails == not are_distinct(symbols)
+  claim if fails { fails Refusal.repeated_symbol(_) }
+  claim if succeeds {
+    every symbol in symbols { result.has(symbol) }
+  }
+
+  claim if succeeds {
+    every symbol, number in result { symbols.get(number) == symbol }
+  }
 
   var numbers = Map<T, u32>()
   for position, symbol in symbols {
@@ -134,4 +222,31 @@ pub spec fn is_latin_square<T: Exact>(symbols: [T], rows: [List<T>]) -> Bool {
 
 pub spec fn has_each_once<T: Exact>(line: [T], symbols: [T]) -> Bool {
   every symbol in symbols { line.count_of(symbol) == 1 }
+}
+
+// Whether these are full rows of the symbols, and there's room for them all in a square.
+pub spec fn are_full_rows<T: Exact>(symbols: [T], rows: [List<T>]) -> Bool {
+  are_distinct(symbols) and rows.size <= symbols.size and every row in rows {
+    row.size == symbols.size and every entry in row { symbols.has(entry) }
+  }
+}
+
+pub spec fn can_start_square<T: Exact>(symbols: [T], rows: [List<T>]) -> Bool {
+  are_full_rows(symbols, rows) and every row in 0..rows.size {
+    every column in 0..symbols.size { not clashes_at(rows, row, column) }
+  }
+}
+
+pub spec fn has_clash<T: Exact>(symbols: [T], rows: [List<T>]) -> Bool {
+  are_full_rows(symbols, rows) and not can_start_square(symbols, rows)
+}
+
+// Whether each number is the position, among the symbols, of what the rows have in that cell.
+spec fn stand_for<T: Exact>(numbered: [List<u32>], symbols: [T], rows: [List<T>]) -> Bool {
+  numbered.size == rows.size
+    and has_full_rows(numbered, symbols.size)
+    and every row in 0..rows.size {
+      rows[row].size == symbols.size
+        and every column in 0..symbols.size { rows[row][column] == symbols[numbered[row][column]] }
+    }
 }

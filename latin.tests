@@ -84,3 +84,38 @@ test "a larger square has about as many subsquares as a uniform one" {
   expect (small / 10 - order * (order - 1) / 4).abs() <= 20
   expect large <= 5
 }
+
+fn rows_of(lines: [Str]) -> List<List<Char>> { lines.map(line => line.char_list()) }
+
+// Reads a square whose symbols are A, B and C, and returns the message if it's refused.
+fn refusal_of(lines: [Str]) -> Text? {
+  _ = Square.of(['A', 'B', 'C'], rows_of(lines)) catch refusal { return "{refusal}" }
+  none
+}
+
+test refusal_of {
+  ["ABC", "BCA", "CAB"]        => none
+  ["ABC", "BCA"]               => "there are fewer rows than symbols"
+  ["ABC", "BCA", "CAB", "ABC"] => "there are more rows than symbols"
+  ["ABC", "BC", "CAB"]         => "row 1 doesn't have one cell for each symbol"
+  ["ABC", "BCA", "CABA"]       => "row 2 doesn't have one cell for each symbol"
+  ["ABC", "BCa", "CAB"]        => "row 1, column 2 isn't one of the symbols"
+  ["ABC", "BCA", "CAA"]        => "these cells clash: row 1, column 2; row 2, column 1; row 2, column 2"
+}
+
+test "a supplied square keeps its rows, and its subsquares can be counted" {
+  rows = rows_of(["ABCD", "BADC", "CDAB", "DCBA"])
+  square = Square.of("DACB".char_list(), rows)
+  expect square.rows() == rows
+  expect square.count_2x2_subsquares() == 12 and square.count_3x3_subsquares() == 0
+}
+
+test "a long message is cut short, but the refusal has every cell" {
+  _ = Square.of([1, 2, 3, 4], List.filled(4, List.filled(4, 1))) catch refusal {
+    expect refusal is :clash(cells) and cells.size == 16
+    expect "{refusal}".ends_with("; row 2, column 3; and 4 more")
+    return
+  }
+
+  panic("the rows were accepted")
+}

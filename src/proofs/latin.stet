@@ -46,3 +46,12 @@ proof fn distinct_items_count_once<T: Exact>(line: [T], symbol: T) {
 
   if line.size > 0 { distinct_items_count_once(line[..line.size - 1], symbol) }
 }
+
+proof fn numbering_keeps_clashes<T: Exact>(numbered: [List<u32>], symbols: [T], rows: [List<T>]) {
+  require are_distinct(symbols), stand_for(numbered, symbols, rows)
+  claim every row in 0..rows.size {
+    every column in 0..symbols.size {
+      clashes_at(numbered, row, column) == clashes_at(rows, row, column)
+    }
+  }
+}

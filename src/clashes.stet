@@ -1,0 +1,80 @@
+// Finds the cells that keep some rows from being part of a Latin square.
+import ./grid { has_full_rows }
+
+pub data Cell { row: Size, column: Size }
+
+pub Cell is Shown {
+  fn text(self) -> Text { "row {@row}, column {@column}" }
+}
+
+// Returns each cell that has the same number as another in its row or column, in reading order.
+pub fn clashing_cells(rows: [List<u32>], order: Size) -> List<Cell> {
+  proved require has_full_rows(rows, order)
+  claim are_the_clashes(result, rows, order)
+
+  by_row = rows.map(row => repeats(row, order))
+  by_column = List.filled_by(order, column => repeats(rows.map(row => row[column]), order))
+  var cells = List<Cell>()
+  for row in 0..rows.size {
+    for column in 0..order {
+      if by_row[row][column] or by_column[column][row] { cells.push(Cell { row, column }) }
+    }
+  }
+
+  cells
+}
+
+// Says, for each position in a row or a column, whether another has the same number.
+fn repeats(line: [u32], order: Size) -> List<Bool> {
+  proved require every number in line { number < order }
+  claim result.size == line.size
+  claim every i in 0..line.size { result[i] == is_repeated(line, i) }
+
+  var repeated = List.filled(line.size, false), last_seen = List<Size?>.filled(order, none)
+  for position, number in line {
+    invariant every n in 0..order {
+      if last_seen[n] is some(i) { i < position and line[i] == n }
+    }
+
+    invariant every i in 0..position {
+      last_seen[line[i]] is some(j) and (i == j or (repeated[i] and repeated[j]))
+    }
+
+    invariant every i in 0..line.size {
+      if repeated[i] { is_repeated(line, i) }
+    }
+
+    if last_seen[number] is some(earlier) {
+      repeated[earlier] = true
+      repeated[position] = true
+    }
+
+    last_seen[number] = position
+  }
+
+  repeated
+}
+
+spec fn is_repeated(line: [u32], position: Int) -> Bool {
+  any other in 0..line.size { other != position and line[other] == line[position] }
+}
+
+// Whether the list has every cell that clashes, and no other.
+pub spec fn are_the_clashes<T: Exact>(cells: [Cell], rows: [List<T>], order: Int) -> Bool {
+  (every cell in cells {
+    cell.row < rows.size and cell.column < order and clashes_at(rows, cell.row, cell.column)
+  })
+    and every row in 0..rows.size {
+      every column in 0..order {
+        if clashes_at(rows, row, column) {
+          any cell in cells { cell.row == row and cell.column == column }
+        }
+      }
+    }
+}
+
+// Whether another cell in this one's row or column holds the same symbol.
+pub spec fn clashes_at<T: Exact>(rows: [List<T>], row: Int, column: Int) -> Bool {
+  (any other in 0..rows[row].size { other != column and rows[row][other] == rows[row][column] })
+    or any other in 0..rows.size { other != row and rows[other][column] == rows[row][column] }
+}

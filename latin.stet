@@ -12,6 +12,7 @@ part src/proofs/latin
 
 import random { Rng }
 import ./src/clashes { are_the_clashes, clashes_at, clashing_cells }
+import ./src/completion
 import ./src/grid { Grid, has_full_rows, is_latin, is_rectangle }
 import ./src/subsquares
 import ./src/walk { Walk }
@@ -28,6 +29,8 @@ pub type Sample<T: Key + Copy> {
 pub table Distribution  | label: Str {
   // Every square is about as likely as any other. No bound on the difference has been proved.
   approximately_uniform | "approximately uniform"
+  // Every completion is possible, but some may be much likelier than others.
+  not_uniform           | "not uniform"
 }
 
 pub type Refusal =
@@ -95,6 +98,24 @@ pub fn draw<T: Key + Copy>(symbols: [T], edit rng: Rng, extra_steps: Size = 0) -
 // starting square by a factor of about e, so it's gone after 2 * order * ln(order) steps. This is
 // over five times that.
 pub fn standard_steps(order: Size) -> Int { 8 * order * order.bit_width() }
+
+// Returns a square whose top rows are these, and whose other rows are random. Full rows that don't
+// clash can always be completed. The result isn't uniform, so if there are no rows to keep, use
+// `draw`.
+pub fn complete<T: Key + Copy>(symbols: [T], rows: [List<T>], edit rng: Rng) -> Sample<T>
+    fails Refusal {
+  claim succeeds == can_start_square(symbols, rows)
+  claim if succeeds {
+    result.square.symbols == symbols and result.square.rows()[..rows.size] == rows
+  }
+
+  claim if succeeds { result.distribution == :not_uniform }
+  claim if has_clash(symbols, rows) { fails Refusal.clash(_) }
+  claim if fails Refusal.clash(cells) { are_the_clashes(cells, rows, symbols.size) }
+
+  grid = completion.complete(check_rows(symbols, rows), symbols.size, edit rng)
+  Sample { square: Square { symbols, grid }, distribution: :not_uniform }
+}
 
 // Checks a whole square that came from elsewhere, so that its subsquares can be counted.
 pub fn Square.of(symbols: [T], rows: [List<T>]) -> Square<T> fails Refusal {

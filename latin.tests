@@ -119,3 +119,42 @@ test "a long message is cut short, but the refusal has every cell" {
 
   panic("the rows were accepted")
 }
+
+test "completed rows stay on top, and the square isn't labeled as uniform" (seed: Int) {
+  var rng = random.new(seed)
+  symbols = "EDCBA".char_list()
+  rows = rows_of(["BADEC", "ABECD"])
+  sample = complete(symbols, rows, edit rng)
+  expect sample.square.rows()[..2] == rows
+  expect plain.is_latin_square(symbols, sample.square.rows())
+  expect sample.distribution.label == "not uniform"
+}
+
+test "no rows and all the rows can both be completed" {
+  var rng = random.new(1)
+  rows = rows_of(["AB", "BA"])
+  expect complete(['A', 'B'], rows, edit rng).square.rows() == rows
+  expect plain.is_latin_square(['A', 'B'], complete(['A', 'B'], rows[..0], edit rng).square.rows())
+  expect complete(numbers(0), [], edit rng).square.order() == 0
+}
+
+test "rows that can't be completed are refused" {
+  var rng = random.new(1)
+  symbols = "ABCD".char_list()
+  expect complete(symbols, rows_of(["ABCD", "BDCA"]), edit rng) fails :clash([
+    Cell { row: 0, column: 2 },
+    Cell { row: 1, column: 2 },
+  ])
+  expect complete(symbols, rows_of(["ABAD"]), edit rng) fails :clash([
+    Cell { row: 0, column: 0 },
+    Cell { row: 0, column: 2 },
+  ])
+  expect complete(symbols, rows_of(["AB"]), edit rng) fails :wrong_length(0)
+  expect complete(symbols, rows_of(["ABC?"]), edit rng) fails :unknown_symbol(Cell {
+    row: 0,
+    column: 3,
+  })
+
+  expect complete(['A'], rows_of(["A", "A"]), edit rng) fails :too_many_rows
+  expect complete(['A', 'A'], [], edit rng) fails :repeated_symbol(_)
+}

@@ -5,7 +5,7 @@
 // found by random walks, as in Goel, Kapralov and Khanna, "Perfect matchings in O(n log n) time in
 // regular bipartite graphs" (2010).
 import random { Rng }
-import ./grid { Grid, has_full_rows, is_rectangle, permutation }
+import ./grid { Grid, is_arrangement, is_rectangle, permutation }
 
 pub fn complete(rows: [List<u32>], order: Size, edit rng: Rng) -> Grid {
   proved require rows.size <= order and is_rectangle(rows, order)
@@ -16,15 +16,35 @@ pub fn complete(rows: [List<u32>], order: Size, edit rng: Rng) -> Grid {
 
   // Each column has every symbol from the start. Filling a row only reorders the part that's left.
   var columns = List.filled_by(order, column => with_missing(rows.map(row => row[column]), order))
-  for row in rows.size..order { fill_row(edit columns, row, edit rng) }
+  spec initial = columns
+  prove every column in 0..order {
+    every row in 0..rows.size { columns[column][row] == rows[row][column] }
+  }
+
+  for row in rows.size..order {
+    invariant are_columns(columns, order) and agree_above(columns, initial, rows.size)
+    invariant every filled in 0..row { is_filled(columns, filled) }
+
+    fill_row(edit columns, row, edit rng)
+  }
 
   Grid.new(List.filled_by(order, row => columns.map(column => column[row])))
 }
 
 // Returns the top of a column, followed by the numbers that it lacks.
 fn with_missing(top: [u32], order: Size) -> List<u32> {
+  proved require top.size <= order and top.all_distinct(number => number)
+  proved require every number in top { number < order }
+  claim is_arrangement(result, order)
+  claim every row in 0..top.size { result[row] == top[row] }
+
   var column = List.filled_by(order, i => u32(i)), position_of = copy column
   for row, number in top {
+    invariant column.size == order and position_of.size == order
+    invariant every i in 0..order { column[i] < order and position_of[column[i]] == i }
+    invariant every n in 0..order { position_of[n] < order and column[position_of[n]] == n }
+    invariant every above in 0..row { column[above] == top[above] }
+
     position = position_of[number]
     position_of.swap(number, column[row])
     column.swap(row, position)
@@ -35,14 +55,25 @@ fn with_missing(top: [u32], order: Size) -> List<u32> {
 
 // Swaps a symbol up into this row in each column, so that no two columns have the same one.
 fn fill_row(edit columns: List<List<u32>>, row: Size, edit rng: Rng) {
+  proved require are_columns(columns, columns.size) and row < columns.size
+  claim are_columns(columns, old columns.size) and agree_above(columns, old columns, row)
+  claim is_filled(columns, row)
+
   order = columns.size
 
   // For each symbol, the column that has it in this row. For each column, where its next pick is.
   var holders = List<u32?>.filled(order, none), picks = List.filled(order, row)
-  for start in permutation(order, edit rng) {
+  starts = permutation(order, edit rng)
+  for done, start in starts {
+    invariant are_columns(columns, order) and agree_above(columns, old columns, row)
+    invariant every pick in picks { pick >= row }
+    invariant every i in 0..done { holds_its_symbol(columns, row, holders, starts[i]) }
+
     find_path(columns, row, holders, start, edit picks, edit rng)
     follow_path(edit columns, row, edit holders, start, picks)
   }
+
+  prove every column in 0..order { holds_its_symbol(columns, row, holders, column) }
 }
 
 // Has `start` pick a symbol. If another column holds it, that one picks a different symbol, and so
@@ -55,9 +86,14 @@ fn find_path(
   edit picks: [Size],
   edit rng: Rng,
 ) {
+  proved require every pick in picks { pick >= row }
+  claim every pick in picks { pick >= row }
+
   order = columns.size
   var column = start, first_choice = row
   loop {
+    invariant first_choice >= row and every pick in picks { pick >= row }
+
     picks[column] = first_choice + rng.below(order - first_choice)
     column = holders[columns[column][picks[column]]] else return
     first_choice = row + 1
@@ -72,9 +108,48 @@ fn follow_path(
   start: u32,
   picks: [Size],
 ) {
+  spec order = old columns.size
+  proved require are_columns(columns, columns.size) and row < columns.size
+  proved require every pick in picks { pick >= row }
+  claim are_columns(columns, order) and agree_above(columns, old columns, row)
+  claim every other in 0..order {
+    if other == start or holds_its_symbol(old columns, row, old holders, other) {
+      holds_its_symbol(columns, row, holders, other)
+    }
+  }
+
   var column = start
   loop {
+    invariant are_columns(columns, order) and agree_above(columns, old columns, row)
+    invariant every other in 0..order {
+      if other == start or holds_its_symbol(old columns, row, old holders, other) {
+        other == column or holds_its_symbol(columns, row, holders, other)
+      }
+    }
+
     columns[column].swap(row, picks[column])
     column = replace(edit holders[columns[column][row]], column) else return
   }
+}
+
+// The claims above are written in terms of these definitions, which are never compiled.
+
+spec fn are_columns(columns: [List<u32>], order: Int) -> Bool {
+  columns.size == order and every column in 0..order { is_arrangement(columns[column], order) }
+}
+
+spec fn agree_above(columns: [List<u32>], others: [List<u32>], row: Int) -> Bool {
+  every column in 0..columns.size {
+    every above in 0..row { columns[column][above] == others[column][above] }
+  }
+}
+
+spec fn is_filled(columns: [List<u32>], row: Int) -> Bool {
+  every a in 0..columns.size {
+    every b in 0..columns.size { a == b or columns[a][row] != columns[b][row] }
+  }
+}
+
+spec fn holds_its_symbol(columns: [List<u32>], row: Int, holders: [u32?], column: Int) -> Bool {
+  holders.get(columns[column][row]) is some(some(holder)) and holder == column
 }

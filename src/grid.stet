@@ -27,15 +27,22 @@ pub fn Grid.shuffled(self, edit rng: Rng) -> Grid {
 
 // Returns the numbers below `order`, in a random order.
 pub fn permutation(order: Size, edit rng: Rng) -> List<u32> {
-  claim result.size == order
-  claim every i in 0..order { result[i] < order }
-  claim every i in 0..order {
-    every j in 0..order { i == j or result[i] != result[j] }
+  claim is_arrangement(result, order)
+  claim every number in 0..order {
+    any i in 0..order { result[i] == number }
   }
 
   var numbers = List.filled_by(order, i => u32(i))
   rng.shuffle(edit numbers)
+  proof pigeonhole_in_range(numbers, number => Int(number), 0, order)
   numbers
+}
+
+// Whether the line has each number below `order`, once.
+pub spec fn is_arrangement(line: [u32], order: Int) -> Bool {
+  line.size == order and every i in 0..order {
+    line[i] < order and every j in 0..order { i == j or line[i] != line[j] }
+  }
 }
 
 // Whether each row has `order` numbers, all of them below `order`.

@@ -134,6 +134,7 @@ pub fn Square.order(self) -> Size { @symbols.size }
 
 pub fn Square.at(self, row: Int, column: Int) -> read T {
   require 0 <= row < @symbols.size, 0 <= column < @symbols.size
+  claim result == @rows()[row][column]
 
   @symbols[@grid.rows[row][column]]
 }

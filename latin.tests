@@ -158,3 +158,44 @@ test "rows that can't be completed are refused" {
   expect complete(['A'], rows_of(["A", "A"]), edit rng) fails :too_many_rows
   expect complete(['A', 'A'], [], edit rng) fails :repeated_symbol(_)
 }
+
+// How many of the 9,408 squares of order 6 whose first row and column are in order have each
+// number of 2 by 2 subsquares. A separate program listed them all.
+const order_6_census: List<(Int, Int)> = [
+  (0, 40),
+  (4, 1080),
+  (5, 3240),
+  (7, 1620),
+  (9, 600),
+  (11, 1080),
+  (15, 1188),
+  (19, 540),
+  (27, 20),
+]
+
+test "draws of order 6 have subsquares in the same proportions as all the squares do" {
+  var rng = random.new(1), draws = Map<Int, Int>()
+  for _ in 0..9408 / 4 {
+    draws.increment(draw(numbers(6), edit rng).square.count_2x2_subsquares())
+  }
+
+  expect draws.keys().sorted() == order_6_census.map(((subsquares, _)) => subsquares)
+  for (subsquares, squares) in order_6_census {
+    expected = F64(squares) / 4.0
+    expect draws.get(subsquares) is some(drawn)
+      and (F64(drawn) - expected).abs() < 4.0 * expected.sqrt()
+  }
+}
+
+// By chance alone, about `order` cells match the start.
+test "a fifth of the standard walk is enough to forget the starting square" {
+  order = each(31, 64, 101)
+  var rng = random.new(1), walk = Walk.new(order), matches = 0
+  for _ in 0..standard_steps(order) / 5 { walk.step(edit rng) }
+
+  for row, cells in walk.grid().rows {
+    for column, number in cells { matches += Int(number == (row + column) % order) }
+  }
+
+  expect F64(matches) < F64(order) + 4.0 * F64(order).sqrt()
+}

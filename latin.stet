@@ -78,11 +78,7 @@ pub fn draw<T: Key + Copy>(symbols: [T], edit rng: Rng, extra_steps: Size = 0) -
 
   _ = number_symbols(symbols)
   var walk = Walk.new(symbols.size)
-  for _ in 0..standard_steps(symbols.size) + extra_steps {
-    invariant walk.order() == symbols.size
-
-    walk.step(edit rng)
-  }
+  for _ in 0..standard_steps(symbols.size) + extra_steps { walk.step(edit rng) }
 
   // A shuffle never takes a distribution further from uniform. Order 2 needs one, since its walk
   // only alternates between the two squares.

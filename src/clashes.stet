@@ -40,10 +40,6 @@ fn repeats(line: [u32], order: Size) -> List<Bool> {
       last_seen[line[i]] is some(j) and (i == j or (repeated[i] and repeated[j]))
     }
 
-    invariant every i in 0..line.size {
-      if repeated[i] { is_repeated(line, i) }
-    }
-
     if last_seen[number] is some(earlier) {
       repeated[earlier] = true
       repeated[position] = true

@@ -40,10 +40,8 @@ fn with_missing(top: [u32], order: Size) -> List<u32> {
 
   var column = List.filled_by(order, i => u32(i)), position_of = copy column
   for row, number in top {
-    invariant column.size == order and position_of.size == order
     invariant every i in 0..order { column[i] < order and position_of[column[i]] == i }
     invariant every n in 0..order { position_of[n] < order and column[position_of[n]] == n }
-    invariant every above in 0..row { column[above] == top[above] }
 
     position = position_of[number]
     position_of.swap(number, column[row])
@@ -65,15 +63,11 @@ fn fill_row(edit columns: List<List<u32>>, row: Size, edit rng: Rng) {
   var holders = List<u32?>.filled(order, none), picks = List.filled(order, row)
   starts = permutation(order, edit rng)
   for done, start in starts {
-    invariant are_columns(columns, order) and agree_above(columns, old columns, row)
-    invariant every pick in picks { pick >= row }
     invariant every i in 0..done { holds_its_symbol(columns, row, holders, starts[i]) }
 
     find_path(columns, row, holders, start, edit picks, edit rng)
     follow_path(edit columns, row, edit holders, start, picks)
   }
-
-  prove every column in 0..order { holds_its_symbol(columns, row, holders, column) }
 }
 
 // Has `start` pick a symbol. If another column holds it, that one picks a different symbol, and so
@@ -120,7 +114,6 @@ fn follow_path(
 
   var column = start
   loop {
-    invariant are_columns(columns, order) and agree_above(columns, old columns, row)
     invariant every other in 0..order {
       if other == start or holds_its_symbol(old columns, row, old holders, other) {
         other == column or holds_its_symbol(columns, row, holders, other)

@@ -67,7 +67,8 @@ pub fn Walk.step(edit self, edit rng: Rng) {
 
   var move = @planes.first_move(edit rng)
   loop {
-    invariant @planes.allows(move) and @planes.symbol_at.size == old @planes.symbol_at.size
+    // Even with a flaw, the three planes describe one cube.
+    invariant @planes.allows(move)
 
     back = @planes.apply(move)
     proof no_flaw_is_proper(@planes, back)

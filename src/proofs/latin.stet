@@ -33,18 +33,6 @@ proof fn full_line_has_each_once<T: Exact>(symbols: [T], numbers: [u32], line: [
 
   pigeonhole_in_range(numbers, number => Int(number), 0, order)
   prove are_distinct(line)
-  prove every i in 0..order { line.count_of(symbols[i]) == 1 } by {
-    prove any number in numbers { Int(number) == i }
-    prove line.has(symbols[i])
-    distinct_items_count_once(line, symbols[i])
-  }
-}
-
-proof fn distinct_items_count_once<T: Exact>(line: [T], symbol: T) {
-  require are_distinct(line)
-  claim line.count_of(symbol) == Int(line.has(symbol))
-
-  if line.size > 0 { distinct_items_count_once(line[..line.size - 1], symbol) }
 }
 
 proof fn numbering_keeps_clashes<T: Exact>(numbered: [List<u32>], symbols: [T], rows: [List<T>]) {

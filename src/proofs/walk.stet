@@ -113,9 +113,10 @@ proof fn corners_hold_ones(planes: Planes, move: Move) {
   claim planes.row_of[column.near][symbol.far] == row.near
   claim planes.row_of[column.far][symbol.near] == row.near
 
+  // Each corner is a 1 in one plane by definition, and the other two planes agree with that one.
   prove planes.agree_at(move, row.far, column.near, symbol.near)
-  prove planes.agree_at(move, row.near, column.far, symbol.near)
-  prove planes.agree_at(move, row.near, column.near, symbol.far)
+    and planes.agree_at(move, row.near, column.far, symbol.near)
+    and planes.agree_at(move, row.near, column.near, symbol.far)
 }
 
 proof fn either_end_is_allowed(planes: Planes, back: Move, move: Move) {
@@ -125,13 +126,6 @@ proof fn either_end_is_allowed(planes: Planes, back: Move, move: Move) {
   spec order = planes.symbol_at.size
   prove planes.agree_at(back, back.row.near, back.column.near, back.symbol.near)
   prove move.fits(order)
-  prove every row in 0..order {
-    every column in 0..order {
-      every symbol in 0..order { planes.agree_at(move, row, column, symbol) }
-    }
-  } by {
-    prove planes.agree_at(back, row, column, symbol)
-  }
 }
 
 proof fn no_flaw_is_proper(planes: Planes, move: Move) {

@@ -12,3 +12,9 @@
 4. The walk can give me any square, and each about as often as any other.
 5. A square from the walk is labeled as approximately uniform, and no other square is.
 6. A count of subsquares is exact.
+
+## Other rules
+- No symbols give the empty square, and aren't refused.
+- Symbols are compared exactly, so "a" and "A" are different.
+- A call that's refused uses no random numbers.
+- A clash lists its cells in reading order. Its message names the first 12, and says how many more there are.

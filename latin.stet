@@ -128,6 +128,7 @@ pub fn Square.of(symbols: [T], rows: [List<T>]) -> Square<T> fails Refusal {
 // The number of symbols, which is also the number of rows and of columns.
 pub fn Square.order(self) -> Size { @symbols.size }
 
+// The symbol in one cell.
 pub fn Square.at(self, row: Int, column: Int) -> read T {
   require 0 <= row < @symbols.size, 0 <= column < @symbols.size
   claim result == @rows()[row][column]
@@ -135,6 +136,7 @@ pub fn Square.at(self, row: Int, column: Int) -> read T {
   @symbols[@grid.rows[row][column]]
 }
 
+// A copy of the whole square, from the top row down.
 pub fn Square.rows(self) -> List<List<T>> {
   claim is_latin_square(@symbols, result)
 

@@ -75,6 +75,14 @@ pub fn draw<T: Key + Copy>(symbols: [T], edit rng: Rng, extra_steps: Size = 0) -
   claim fails == not are_distinct(symbols)
   claim if succeeds { result.square.symbols == symbols }
   claim if succeeds { result.distribution == :approximately_uniform }
+  claim if succeeds {
+    Walk.step.calls.size == standard_steps(symbols.size) + extra_steps
+  }
+
+  // Whatever the caller passes, no square is taken from a walk that's shorter than was measured.
+  claim before Walk.grid(_) {
+    Walk.step.calls.size >= 8 * symbols.size * symbols.size.bit_width()
+  }
 
   _ = number_symbols(symbols)
   var walk = Walk.new(symbols.size)

@@ -47,6 +47,22 @@ test "a seed repeats its square, and another seed or a longer walk gives another
   expect drawn_rows(7, 1) != drawn_rows(7, 1, extra_steps: 1)
 }
 
+test standard_steps {
+  0    => 0
+  2    => 32
+  7    => 168
+  8    => 256
+  1000 => 80_000
+}
+
+test "a drawn square is where one walk stands after the standard steps and the extra ones" {
+  extra_steps = each(0, 1, 168, 1000)
+  var rng = random.new(1), walk = Walk.new(7)
+  for _ in 0..168 + extra_steps { walk.step(edit rng) }
+
+  expect drawn_rows(7, 1, extra_steps) == walk.grid().shuffled(edit rng).rows
+}
+
 test "all the squares of orders 2, 3 and 4 are drawn equally often" {
   // Each limit is four standard deviations above the mean.
   (order, squares, limit) = each((2, 2, 6.7), (3, 12, 29.8), (4, 576, 711.0))

@@ -73,6 +73,7 @@ fn list_briefly(cells: [Cell]) -> Text {
 pub fn draw<T: Key + Copy>(symbols: [T], edit rng: Rng, extra_steps: Size = 0) -> Sample<T>
     fails Refusal {
   claim fails == not are_distinct(symbols)
+  claim if fails { identical(rng, old rng) }
   claim if succeeds { result.square.symbols == symbols }
   claim if succeeds { result.distribution == :approximately_uniform }
   claim if succeeds {
@@ -109,6 +110,7 @@ pub fn standard_steps(order: Size) -> Int { 8 * order * order.bit_width() }
 pub fn complete<T: Key + Copy>(symbols: [T], rows: [List<T>], edit rng: Rng) -> Sample<T>
     fails Refusal {
   claim succeeds == can_start_square(symbols, rows)
+  claim if fails { identical(rng, old rng) }
   claim if succeeds {
     result.square.symbols == symbols and result.square.rows()[..rows.size] == rows
   }

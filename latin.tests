@@ -175,6 +175,14 @@ test "rows that can't be completed are refused" {
   expect complete(['A', 'A'], [], edit rng) fails :repeated_symbol(_)
 }
 
+test "rows that are refused use no random numbers" {
+  (symbols, lines) =
+    each(("AA", ""), ("AB", "AB BA AB"), ("AB", "A"), ("AB", "A?"), ("AB", "AB AB"))
+  var rng = random.new(1), unused = random.new(1)
+  expect complete(symbols.char_list(), rows_of(lines.words().list()), edit rng) fails _
+  expect rng.next() == unused.next()
+}
+
 // How many of the 9,408 squares of order 6 whose first row and column are in order have each
 // number of 2 by 2 subsquares. A separate program listed them all.
 const order_6_census: List<(Int, Int)> = [

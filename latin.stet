@@ -73,6 +73,10 @@ fn list_briefly(cells: [Cell]) -> Text {
 pub fn draw<T: Key + Copy>(symbols: [T], edit rng: Rng, extra_steps: Size = 0) -> Sample<T>
     fails Refusal {
   claim fails == not are_distinct(symbols)
+  claim if fails refusal {
+    refusal is :repeated_symbol(repeat) and is_first_repeat(repeat, symbols)
+  }
+
   claim if fails { identical(rng, old rng) }
   claim if succeeds { result.square.symbols == symbols }
   claim if succeeds { result.distribution == :approximately_uniform }
@@ -110,6 +114,7 @@ pub fn standard_steps(order: Size) -> Int { 8 * order * order.bit_width() }
 pub fn complete<T: Key + Copy>(symbols: [T], rows: [List<T>], edit rng: Rng) -> Sample<T>
     fails Refusal {
   claim succeeds == can_start_square(symbols, rows)
+  claim if fails refusal { is_first_refusal(refusal, symbols, rows) }
   claim if fails { identical(rng, old rng) }
   claim if succeeds {
     result.square.symbols == symbols and result.square.rows()[..rows.size] == rows
@@ -126,6 +131,7 @@ pub fn complete<T: Key + Copy>(symbols: [T], rows: [List<T>], edit rng: Rng) -> 
 // Checks a whole square that came from elsewhere, so that its subsquares can be counted.
 pub fn Square.of(symbols: [T], rows: [List<T>]) -> Square<T> fails Refusal {
   claim succeeds == (can_start_square(symbols, rows) and rows.size == symbols.size)
+  claim if fails refusal { is_first_refusal(refusal, symbols, rows) }
   claim if succeeds { result.symbols == symbols and result.rows() == rows }
   claim if has_clash(symbols, rows) { fails Refusal.clash(_) }
   claim if fails Refusal.clash(cells) { are_the_clashes(cells, rows, symbols.size) }
@@ -167,6 +173,7 @@ pub fn Square.count_3x3_subsquares(self) -> Int { subsquares.count_3x3(@grid) }
 // Returns the rows as numbers, if they can be the top rows of a Latin square.
 fn check_rows<T: Key + Copy>(symbols: [T], rows: [List<T>]) -> List<List<u32>> fails Refusal {
   claim succeeds == can_start_square(symbols, rows)
+  claim if fails refusal { is_first_refusal(refusal, symbols, rows) }
   claim if succeeds {
     is_rectangle(result, symbols.size) and stand_for(result, symbols, rows)
   }
@@ -184,6 +191,7 @@ fn check_rows<T: Key + Copy>(symbols: [T], rows: [List<T>]) -> List<List<u32>> f
 fn number_rows<T: Key + Copy>(symbols: [T], rows: [List<T>]) -> List<List<u32>> fails Refusal {
   claim succeeds == are_full_rows(symbols, rows)
   claim if succeeds { stand_for(result, symbols, rows) }
+  claim if fails refusal { is_first_refusal(refusal, symbols, rows) }
   claim never fails Refusal.clash(_)
 
   numbers = number_symbols(symbols)
@@ -212,7 +220,10 @@ fn number_rows<T: Key + Copy>(symbols: [T], rows: [List<T>]) -> List<List<u32>> 
 // Gives each symbol its position in the list as a number.
 fn number_symbols<T: Key + Copy>(symbols: [T]) -> Map<T, u32> {
   claim fails == not are_distinct(symbols)
-  claim if fails { fails Refusal.repeated_symbol(_) }
+  claim if fails refusal {
+    refusal is :repeated_symbol(repeat) and is_first_repeat(repeat, symbols)
+  }
+
   claim if succeeds {
     every symbol in symbols { result.has(symbol) }
   }
@@ -256,9 +267,13 @@ pub spec fn has_each_once<T: Exact>(line: [T], symbols: [T]) -> Bool {
 
 // Whether these are full rows of the symbols, and there's room for them all in a square.
 pub spec fn are_full_rows<T: Exact>(symbols: [T], rows: [List<T>]) -> Bool {
-  are_distinct(symbols) and rows.size <= symbols.size and every row in rows {
-    row.size == symbols.size and every entry in row { symbols.has(entry) }
-  }
+  are_distinct(symbols)
+    and rows.size <= symbols.size
+    and every row in rows { is_full_row(symbols, row) }
+}
+
+pub spec fn is_full_row<T: Exact>(symbols: [T], row: [T]) -> Bool {
+  row.size == symbols.size and every entry in row { symbols.has(entry) }
 }
 
 pub spec fn can_start_square<T: Exact>(symbols: [T], rows: [List<T>]) -> Bool {
@@ -269,6 +284,40 @@ pub spec fn can_start_square<T: Exact>(symbols: [T], rows: [List<T>]) -> Bool {
 
 pub spec fn has_clash<T: Exact>(symbols: [T], rows: [List<T>]) -> Bool {
   are_full_rows(symbols, rows) and not can_start_square(symbols, rows)
+}
+
+// Whether this refusal applies, and none that comes before it in README.md's table does.
+pub spec fn is_first_refusal<T: Exact>(refusal: Refusal, symbols: [T], rows: [List<T>]) -> Bool {
+  match refusal {
+    :repeated_symbol(repeat) => is_first_repeat(repeat, symbols)
+    :too_many_rows => are_distinct(symbols) and rows.size > symbols.size
+    :wrong_length(row) => are_full_above(symbols, rows, row) and rows[row].size != symbols.size
+    :unknown_symbol(cell) => are_full_above(symbols, rows, cell.row)
+      and rows[cell.row].size == symbols.size
+      and is_first_unknown(symbols, rows[cell.row], cell.column)
+    :clash(cells) => has_clash(symbols, rows) and are_the_clashes(cells, rows, symbols.size)
+    :too_few_rows => can_start_square(symbols, rows) and rows.size < symbols.size
+  }
+}
+
+// Whether the two positions hold the same symbol, and there's no repeat before the second.
+pub spec fn is_first_repeat<T: Exact>(repeat: RepeatedSymbol, symbols: [T]) -> Bool {
+  repeat.first < repeat.second < symbols.size
+    and symbols[repeat.first] == symbols[repeat.second]
+    and are_distinct(symbols[..repeat.second])
+}
+
+// Whether all that `are_full_rows` asks is true as far as the start of this row.
+pub spec fn are_full_above<T: Exact>(symbols: [T], rows: [List<T>], row: Int) -> Bool {
+  are_distinct(symbols)
+    and row < rows.size <= symbols.size
+    and every above in 0..row { is_full_row(symbols, rows[above]) }
+}
+
+pub spec fn is_first_unknown<T: Exact>(symbols: [T], row: [T], column: Int) -> Bool {
+  0 <= column < row.size
+    and not symbols.has(row[column])
+    and every left in 0..column { symbols.has(row[left]) }
 }
 
 // Whether each number is the position, among the symbols, of what the rows have in that cell.

@@ -175,6 +175,31 @@ test "rows that can't be completed are refused" {
   expect complete(['A', 'A'], [], edit rng) fails :repeated_symbol(_)
 }
 
+// Returns why these rows can't be completed, and checks that `Square.of` gives the same reason.
+fn first_refusal(symbols: Str, lines: [Str]) -> Text? {
+  var rng = random.new(1)
+  _ = complete(symbols.char_list(), rows_of(lines), edit rng) catch refusal {
+    expect Square.of(symbols.char_list(), rows_of(lines)) fails refusal
+    return "{refusal}"
+  }
+
+  none
+}
+
+// Each of these has more than one thing wrong with it.
+test first_refusal {
+  "ABBA", []               => "symbols 1 and 2 are the same"
+  "AA", ["AA", "AA", "AA"] => "symbols 0 and 1 are the same"
+  "AA", ["A", "??"]        => "symbols 0 and 1 are the same"
+  "AB", ["A", "??", "AA"]  => "there are more rows than symbols"
+  "ABC", ["A?", "A"]       => "row 0 doesn't have one cell for each symbol"
+  "ABC", ["AB", "AB?"]     => "row 0 doesn't have one cell for each symbol"
+  "ABC", ["A??", "AB"]     => "row 0, column 1 isn't one of the symbols"
+  "ABC", ["AAA", "AB"]     => "row 1 doesn't have one cell for each symbol"
+  "ABC", ["AAA", "AB?"]    => "row 1, column 2 isn't one of the symbols"
+  "ABC", ["ABA"]           => "these cells clash: row 0, column 0; row 0, column 2"
+}
+
 test "rows that are refused use no random numbers" {
   (symbols, lines) =
     each(("AA", ""), ("AB", "AB BA AB"), ("AB", "A"), ("AB", "A?"), ("AB", "AB AB"))

@@ -16,7 +16,11 @@ pub fn clashing_cells(rows: [List<u32>], order: Size) -> List<Cell> {
   by_column = List.filled_by(order, column => repeats(rows.map(row => row[column]), order))
   var cells = List<Cell>()
   for row in 0..rows.size {
+    invariant are_in_reading_order(cells) and every cell in cells { cell.row < row }
+
     for column in 0..order {
+      invariant are_in_reading_order(cells) and every cell in cells { cell.is_before(row, column) }
+
       if by_row[row][column] or by_column[column][row] { cells.push(Cell { row, column }) }
     }
   }
@@ -55,11 +59,12 @@ spec fn is_repeated(line: [u32], position: Int) -> Bool {
   any other in 0..line.size { other != position and line[other] == line[position] }
 }
 
-// Whether the list has every cell that clashes, and no other.
+// Whether the list has every cell that clashes, once and in reading order, and no other.
 pub spec fn are_the_clashes<T: Exact>(cells: [Cell], rows: [List<T>], order: Int) -> Bool {
   (every cell in cells {
     cell.row < rows.size and cell.column < order and clashes_at(rows, cell.row, cell.column)
   })
+    and are_in_reading_order(cells)
     and every row in 0..rows.size {
       every column in 0..order {
         if clashes_at(rows, row, column) {
@@ -67,6 +72,18 @@ pub spec fn are_the_clashes<T: Exact>(cells: [Cell], rows: [List<T>], order: Int
         }
       }
     }
+}
+
+pub spec fn are_in_reading_order(cells: [Cell]) -> Bool {
+  every later in 0..cells.size {
+    every earlier in 0..later {
+      cells[earlier].is_before(cells[later].row, cells[later].column)
+    }
+  }
+}
+
+pub spec fn Cell.is_before(self, row: Int, column: Int) -> Bool {
+  @row < row or (@row == row and @column < column)
 }
 
 // Whether another cell in this one's row or column holds the same symbol.

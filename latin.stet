@@ -164,7 +164,12 @@ pub fn Square.rows(self) -> List<List<T>> {
 // Counts the ways to pick two rows and two columns whose four cells hold just two symbols. These
 // are also called intercalates. Shuffling rows, columns or symbols never changes the count, so it
 // shows how well a square is mixed: a large uniform one has about order * (order - 1) / 4.
-pub fn Square.count_2x2_subsquares(self) -> Int { subsquares.count_2x2(@grid) }
+pub fn Square.count_2x2_subsquares(self) -> Int {
+  claim result == subsquares.number_of_2x2(@rows())
+
+  proof subsquares.naming_keeps_2x2(@grid.rows, @rows())
+  subsquares.count_2x2(@grid)
+}
 
 // Counts the ways to pick three rows and three columns whose nine cells hold just three symbols.
 // Most uniform squares have none.

@@ -4,14 +4,35 @@
 // Both counts look at each pair of rows. Start at a column, read the lower row's symbol, and go to
 // the column where the upper row has that symbol. Repeating that leads back to the start, and a
 // subsquare's columns are a cycle of this kind. So a count takes about order^3 / 2 lookups.
-import ./grid { Grid }
+
+part proofs/subsquares
+
+import ./grid { Grid, is_arrangement, is_latin }
 
 pub fn count_2x2(grid: Grid) -> Int {
+  claim result == number_of_2x2(grid.rows)
+
   var corners = 0
   for top, upper in grid.rows {
+    invariant corners == 2 * range_list(0, top).sum(row => with_top_2x2(grid.rows, row))
+
     column_of = positions(upper)
-    for lower in grid.rows[top + 1..] {
-      for column, symbol in lower { corners += Int(lower[column_of[symbol]] == upper[column]) }
+    spec above = corners
+    for bottom in top + 1..grid.order() {
+      invariant corners
+        == above + 2 * range_list(top + 1, bottom).sum(row => in_rows_2x2(grid.rows, top, row))
+
+      lower = grid.rows[bottom]
+      spec before = corners
+      for column, symbol in lower {
+        invariant corners
+          == before + range_list(0, column).sum(a => partners(grid.rows, top, bottom, a))
+
+        proof only_partner(grid.rows, top, bottom, column, column_of[symbol])
+        corners += Int(lower[column_of[symbol]] == upper[column])
+      }
+
+      proof each_is_found_twice(grid.rows, top, bottom)
     }
   }
 
@@ -44,8 +65,44 @@ pub fn count_3x3(grid: Grid) -> Int {
 
 // Returns where each number is in a row or a column.
 fn positions(line: [u32]) -> List<u32> {
+  proved require is_arrangement(line, line.size)
+  claim result.size == line.size
+  claim every number in 0..line.size {
+    result[number] < line.size and line[result[number]] == number
+  }
+
+  proof pigeonhole_in_range(line, number => Int(number), 0, line.size)
   var found = List.filled(line.size, u32(0))
-  for position, number in line { found[number] = u32(position) }
+  for position, number in line {
+    invariant every earlier in 0..position { found[line[earlier]] == earlier }
+
+    found[number] = u32(position)
+  }
 
   found
+}
+
+// The claims above are written in terms of these definitions, which are never compiled. They try
+// every set of rows and columns.
+
+pub spec fn number_of_2x2<T: Exact>(rows: [List<T>]) -> Int {
+  range_list(0, rows.size).sum(top => with_top_2x2(rows, top))
+}
+
+spec fn with_top_2x2<T: Exact>(rows: [List<T>], top: Int) -> Int {
+  range_list(top + 1, rows.size).sum(bottom => in_rows_2x2(rows, top, bottom))
+}
+
+spec fn in_rows_2x2<T: Exact>(rows: [List<T>], top: Int, bottom: Int) -> Int {
+  range_list(0, rows.size).sum(b => range_list(0, b).count(a => is_2x2(rows, top, bottom, a, b)))
+}
+
+// Whether, in columns a and b, the bottom row holds only the two symbols that the top row does.
+spec fn is_2x2<T: Exact>(rows: [List<T>], top: Int, bottom: Int, a: Int, b: Int) -> Bool {
+  symbols = [cell_at(rows, top, a), cell_at(rows, top, b)]
+  symbols.has(cell_at(rows, bottom, a)) and symbols.has(cell_at(rows, bottom, b))
+}
+
+spec fn cell_at<T: Exact>(rows: [List<T>], row: Int, column: Int) -> T? {
+  if 0 <= row < rows.size and 0 <= column < rows[row].size { rows[row][column] } else { none }
 }

@@ -1,0 +1,94 @@
+// Why following cycles finds as many subsquares as trying every set of rows and columns.
+
+part of subsquares
+
+// How many other columns make a 2 by 2 subsquare with column a, in these two rows.
+spec fn partners(rows: [List<u32>], top: Int, bottom: Int, a: Int) -> Int {
+  range_list(0, rows.size).count(b => a != b and is_2x2(rows, top, bottom, a, b))
+}
+
+// A column's partner can only be the one where the top row has its bottom symbol.
+proof fn only_partner(rows: [List<u32>], top: Int, bottom: Int, a: Int, b: Int) {
+  require is_latin(rows), 0 <= top < bottom < rows.size, 0 <= a < rows.size, 0 <= b < rows.size
+  require rows[top][b] == rows[bottom][a]
+  claim partners(rows, top, bottom, a) == Int(rows[bottom][b] == rows[top][a])
+
+  count_of_one(0, rows.size, b, other => a != other and is_2x2(rows, top, bottom, a, other))
+}
+
+proof fn each_is_found_twice(rows: [List<u32>], top: Int, bottom: Int) {
+  claim range_list(0, rows.size).sum(a => partners(rows, top, bottom, a))
+    == 2 * in_rows_2x2(rows, top, bottom)
+
+  pairs_count_twice(rows.size, (a, b) => is_2x2(rows, top, bottom, a, b))
+}
+
+// Whether two cells match in one square exactly when they do in the other.
+pub spec fn have_same_pattern<T: Exact>(grid: [List<u32>], rows: [List<T>]) -> Bool {
+  grid.size == rows.size
+    and every upper in 0..rows.size, lower in 0..rows.size, a in 0..rows.size, b in 0..rows.size {
+      (cell_at(grid, upper, a) == cell_at(grid, lower, b))
+        == (cell_at(rows, upper, a) == cell_at(rows, lower, b))
+    }
+}
+
+pub proof fn naming_keeps_2x2<T: Exact>(grid: [List<u32>], rows: [List<T>]) {
+  require have_same_pattern(grid, rows)
+  claim number_of_2x2(grid) == number_of_2x2(rows)
+
+  spec order = rows.size
+  prove every top in 0..order { with_top_2x2(grid, top) == with_top_2x2(rows, top) } by {
+    prove every bottom in top + 1..order {
+      in_rows_2x2(grid, top, bottom) == in_rows_2x2(rows, top, bottom)
+    } by {
+      prove every a in 0..order, b in 0..order {
+        is_2x2(grid, top, bottom, a, b) == is_2x2(rows, top, bottom, a, b)
+      }
+    }
+  }
+}
+
+// If `goes_with` is symmetric, there are twice as many ordered pairs as unordered ones.
+proof fn pairs_count_twice(size: Int, goes_with: fn(Int, Int) -> Bool) {
+  require size >= 0
+  require every a in 0..size {
+    every b in 0..size { goes_with(a, b) == goes_with(b, a) }
+  }
+
+  decreases size
+  claim range_list(0, size).sum(a => range_list(0, size).count(b => a != b and goes_with(a, b)))
+    == 2 * range_list(0, size).sum(b => range_list(0, b).count(a => goes_with(a, b)))
+
+  if size == 0 { return }
+  spec last = size - 1
+  pairs_count_twice(last, goes_with)
+  sum_plus_count(
+    last,
+    a => range_list(0, size).count(b => a != b and goes_with(a, b)),
+    a => range_list(0, last).count(b => a != b and goes_with(a, b)),
+    a => goes_with(a, last),
+  )
+  count_same(range_list(0, last), b => last != b and goes_with(last, b), a => goes_with(a, last))
+}
+
+proof fn count_of_one(from: Int, to: Int, only: Int, passes: fn(Int) -> Bool) {
+  require every i in from..to { i == only or not passes(i) }
+  decreases to - from
+  claim range_list(from, to).count(passes) == Int(from <= only < to and passes(only))
+
+  if from < to { count_of_one(from, to - 1, only, passes) }
+}
+
+proof fn sum_plus_count(
+  size: Int,
+  whole: fn(Int) -> Int,
+  rest: fn(Int) -> Int,
+  passes: fn(Int) -> Bool,
+) {
+  require every i in 0..size { whole(i) == rest(i) + Int(passes(i)) }
+  decreases size
+  claim range_list(0, size).sum(whole)
+    == range_list(0, size).sum(rest) + range_list(0, size).count(passes)
+
+  if size > 0 { sum_plus_count(size - 1, whole, rest, passes) }
+}

@@ -173,7 +173,12 @@ pub fn Square.count_2x2_subsquares(self) -> Int {
 
 // Counts the ways to pick three rows and three columns whose nine cells hold just three symbols.
 // Most uniform squares have none.
-pub fn Square.count_3x3_subsquares(self) -> Int { subsquares.count_3x3(@grid) }
+pub fn Square.count_3x3_subsquares(self) -> Int {
+  claim result == subsquares.number_of_3x3(@rows())
+
+  proof subsquares.naming_keeps_3x3(@grid.rows, @rows())
+  subsquares.count_3x3(@grid)
+}
 
 // Returns the rows as numbers, if they can be the top rows of a Latin square.
 fn check_rows<T: Key + Copy>(symbols: [T], rows: [List<T>]) -> List<List<u32>> fails Refusal {

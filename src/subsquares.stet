@@ -40,15 +40,28 @@ pub fn count_2x2(grid: Grid) -> Int {
 }
 
 pub fn count_3x3(grid: Grid) -> Int {
+  claim result == number_of_3x3(grid.rows)
+
   row_of = List.filled_by(grid.order(), column => positions(grid.rows.map(row => row[column])))
   var total = 0
   for top, upper in grid.rows {
+    invariant total == range_list(0, top).sum(row => with_top_3x3(grid.rows, row))
+
     column_of = positions(upper)
+    spec above = total
     for middle in top + 1..grid.order() {
+      invariant total
+        == above + range_list(top + 1, middle).sum(row => with_top_two_3x3(grid.rows, top, row))
+
       lower = grid.rows[middle]
+      spec before = total
       for a in 0..grid.order() {
+        invariant total
+          == before + range_list(0, a).sum(left => with_left_3x3(grid.rows, top, middle, left))
+
         b = column_of[lower[a]]
         c = column_of[lower[b]]
+        proof only_candidate(grid.rows, top, middle, row_of[a][upper[c]], a, b, c)
         if lower[c] != upper[a] { continue }
 
         // These two rows read x y z and y z x in columns a, b and c, so the third needs z x y. A
@@ -101,6 +114,47 @@ spec fn in_rows_2x2<T: Exact>(rows: [List<T>], top: Int, bottom: Int) -> Int {
 spec fn is_2x2<T: Exact>(rows: [List<T>], top: Int, bottom: Int, a: Int, b: Int) -> Bool {
   symbols = [cell_at(rows, top, a), cell_at(rows, top, b)]
   symbols.has(cell_at(rows, bottom, a)) and symbols.has(cell_at(rows, bottom, b))
+}
+
+pub spec fn number_of_3x3<T: Exact>(rows: [List<T>]) -> Int {
+  range_list(0, rows.size).sum(top => with_top_3x3(rows, top))
+}
+
+spec fn with_top_3x3<T: Exact>(rows: [List<T>], top: Int) -> Int {
+  range_list(top + 1, rows.size).sum(middle => with_top_two_3x3(rows, top, middle))
+}
+
+spec fn with_top_two_3x3<T: Exact>(rows: [List<T>], top: Int, middle: Int) -> Int {
+  range_list(0, rows.size).sum(a => with_left_3x3(rows, top, middle, a))
+}
+
+spec fn with_left_3x3<T: Exact>(rows: [List<T>], top: Int, middle: Int, a: Int) -> Int {
+  range_list(middle + 1, rows.size).sum(bottom => in_rows_3x3(rows, top, middle, bottom, a))
+}
+
+spec fn in_rows_3x3<T: Exact>(rows: [List<T>], top: Int, middle: Int, bottom: Int, a: Int) -> Int {
+  range_list(a + 1, rows.size).sum(b => {
+    range_list(b + 1, rows.size).count(c => is_3x3(rows, top, middle, bottom, a, b, c))
+  })
+}
+
+// Whether, in columns a, b and c, the other two rows hold only the top row's three symbols.
+spec fn is_3x3<T: Exact>(
+  rows: [List<T>],
+  top: Int,
+  middle: Int,
+  bottom: Int,
+  a: Int,
+  b: Int,
+  c: Int,
+) -> Bool {
+  symbols = [cell_at(rows, top, a), cell_at(rows, top, b), cell_at(rows, top, c)]
+  symbols.has(cell_at(rows, middle, a))
+    and symbols.has(cell_at(rows, middle, b))
+    and symbols.has(cell_at(rows, middle, c))
+    and symbols.has(cell_at(rows, bottom, a))
+    and symbols.has(cell_at(rows, bottom, b))
+    and symbols.has(cell_at(rows, bottom, c))
 }
 
 spec fn cell_at<T: Exact>(rows: [List<T>], row: Int, column: Int) -> T? {

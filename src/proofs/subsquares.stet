@@ -23,6 +23,77 @@ proof fn each_is_found_twice(rows: [List<u32>], top: Int, bottom: Int) {
   pairs_count_twice(rows.size, (a, b) => is_2x2(rows, top, bottom, a, b))
 }
 
+// Two rows and a column settle the other row and columns of any 3 by 3 subsquare that has them.
+proof fn only_candidate(
+  rows: [List<u32>],
+  top: Int,
+  middle: Int,
+  bottom: Int,
+  a: Int,
+  b: Int,
+  c: Int,
+) {
+  spec order = rows.size
+
+  require is_latin(rows), 0 <= top < middle < order, 0 <= bottom < order
+  require 0 <= a < order, 0 <= b < order, 0 <= c < order
+  require rows[middle][a] == rows[top][b], rows[middle][b] == rows[top][c]
+  require rows[bottom][a] == rows[top][c]
+
+  spec is_closed = rows[middle][c] == rows[top][a]
+    and rows[bottom][b] == rows[top][a]
+    and rows[bottom][c] == rows[top][b]
+  claim with_left_3x3(rows, top, middle, a)
+    == Int(is_closed and bottom > middle and a < b and a < c)
+
+  prove every row in middle + 1..order {
+    in_rows_3x3(rows, top, middle, row, a) == Int(is_closed and row == bottom and a < b and a < c)
+  } by {
+    prove every x in a + 1..order {
+      range_list(x + 1, order).count(y => is_3x3(rows, top, middle, row, a, x, y))
+        == Int(is_closed and row == bottom and x == min(b, c))
+    } by {
+      prove every y in x + 1..order {
+        is_3x3(rows, top, middle, row, a, x, y)
+          == (is_closed and row == bottom and x == min(b, c) and y == max(b, c))
+      } by {
+        subsquare_is_cyclic(rows, top, middle, row, a, x, y)
+      }
+
+      count_of_one(x + 1, order, max(b, c), y => is_3x3(rows, top, middle, row, a, x, y))
+    }
+
+    sum_of_one(a + 1, order, min(b, c), x => {
+      range_list(x + 1, order).count(y => is_3x3(rows, top, middle, row, a, x, y))
+    })
+  }
+
+  sum_of_one(middle + 1, order, bottom, row => in_rows_3x3(rows, top, middle, row, a))
+}
+
+proof fn subsquare_is_cyclic(
+  rows: [List<u32>],
+  top: Int,
+  middle: Int,
+  bottom: Int,
+  a: Int,
+  b: Int,
+  c: Int,
+) {
+  require is_latin(rows), 0 <= top < middle < bottom < rows.size, 0 <= a < b < c < rows.size
+
+  spec goes_left =
+    is_rotated(rows[top], rows[middle], a, b, c) and is_rotated(rows[top], rows[bottom], a, c, b)
+  spec goes_right =
+    is_rotated(rows[top], rows[middle], a, c, b) and is_rotated(rows[top], rows[bottom], a, b, c)
+  claim is_3x3(rows, top, middle, bottom, a, b, c) == (goes_left or goes_right)
+}
+
+// Whether one row reads x y z in columns a, b and c, and the other y z x.
+spec fn is_rotated(upper: [u32], lower: [u32], a: Int, b: Int, c: Int) -> Bool {
+  lower[a] == upper[b] and lower[b] == upper[c] and lower[c] == upper[a]
+}
+
 // Whether two cells match in one square exactly when they do in the other.
 pub spec fn have_same_pattern<T: Exact>(grid: [List<u32>], rows: [List<T>]) -> Bool {
   grid.size == rows.size
@@ -44,6 +115,46 @@ pub proof fn naming_keeps_2x2<T: Exact>(grid: [List<u32>], rows: [List<T>]) {
       prove every a in 0..order, b in 0..order {
         is_2x2(grid, top, bottom, a, b) == is_2x2(rows, top, bottom, a, b)
       }
+    }
+  }
+}
+
+pub proof fn naming_keeps_3x3<T: Exact>(grid: [List<u32>], rows: [List<T>]) {
+  require have_same_pattern(grid, rows)
+  claim number_of_3x3(grid) == number_of_3x3(rows)
+
+  spec order = rows.size
+  prove every top in 0..order { with_top_3x3(grid, top) == with_top_3x3(rows, top) } by {
+    prove every middle in top + 1..order {
+      with_top_two_3x3(grid, top, middle) == with_top_two_3x3(rows, top, middle)
+    } by {
+      prove every a in 0..order {
+        with_left_3x3(grid, top, middle, a) == with_left_3x3(rows, top, middle, a)
+      } by {
+        naming_keeps_corner(grid, rows, top, middle, a)
+      }
+    }
+  }
+}
+
+proof fn naming_keeps_corner<T: Exact>(
+  grid: [List<u32>],
+  rows: [List<T>],
+  top: Int,
+  middle: Int,
+  a: Int,
+) {
+  spec order = rows.size
+
+  require have_same_pattern(grid, rows), 0 <= top < middle < order, 0 <= a < order
+
+  claim with_left_3x3(grid, top, middle, a) == with_left_3x3(rows, top, middle, a)
+
+  prove every bottom in middle + 1..order {
+    in_rows_3x3(grid, top, middle, bottom, a) == in_rows_3x3(rows, top, middle, bottom, a)
+  } by {
+    prove every b in 0..order, c in 0..order {
+      is_3x3(grid, top, middle, bottom, a, b, c) == is_3x3(rows, top, middle, bottom, a, b, c)
     }
   }
 }
@@ -77,6 +188,14 @@ proof fn count_of_one(from: Int, to: Int, only: Int, passes: fn(Int) -> Bool) {
   claim range_list(from, to).count(passes) == Int(from <= only < to and passes(only))
 
   if from < to { count_of_one(from, to - 1, only, passes) }
+}
+
+proof fn sum_of_one(from: Int, to: Int, only: Int, term: fn(Int) -> Int) {
+  require every i in from..to { i == only or term(i) == 0 }
+  decreases to - from
+  claim range_list(from, to).sum(term) == if from <= only < to { term(only) } else { 0 }
+
+  if from < to { sum_of_one(from, to - 1, only, term) }
 }
 
 proof fn sum_plus_count(

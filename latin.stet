@@ -8,12 +8,14 @@
 
 pub module
 
+must not panic
+
 part src/proofs/latin
 
 import random { Rng }
 import ./src/clashes { are_the_clashes, clashes_at, clashing_cells }
 import ./src/completion
-import ./src/grid { Grid, has_full_rows, is_latin, is_rectangle }
+import ./src/grid { Grid, has_full_rows, is_latin, is_rectangle, max_order }
 import ./src/subsquares
 import ./src/walk { Walk }
 
@@ -106,7 +108,11 @@ pub fn draw<T: Key + Copy>(symbols: [T], edit rng: Rng, extra_steps: Size = 0) -
 // This comes from measurement. Every `order` steps cut the number of cells that still show the
 // starting square by a factor of about e, so it's gone after 2 * order * ln(order) steps. This is
 // over five times that.
-pub fn standard_steps(order: Size) -> Int { 8 * order * order.bit_width() }
+pub fn standard_steps(order: Size) -> Int {
+  require order <= 1 << 48  // No list of symbols is longer.
+
+  8 * order * order.bit_width()
+}
 
 // Returns a square whose top rows are these, and whose other rows are random. Full rows that don't
 // clash can always be completed. The result isn't uniform, so if there are no rows to keep, use
@@ -161,10 +167,14 @@ pub fn Square.rows(self) -> List<List<T>> {
   rows
 }
 
+// The largest order whose counts are sure to fit in an Int. A square that large takes about 16 TiB.
+pub const max_counted_order = subsquares.max_counted_order
+
 // Counts the ways to pick two rows and two columns whose four cells hold just two symbols. These
 // are also called intercalates. Shuffling rows, columns or symbols never changes the count, so it
 // shows how well a square is mixed: a large uniform one has about order * (order - 1) / 4.
 pub fn Square.count_2x2_subsquares(self) -> Int {
+  require @symbols.size <= max_counted_order
   claim result == subsquares.number_of_2x2(@rows())
 
   proof subsquares.naming_keeps_2x2(@grid.rows, @rows())
@@ -174,6 +184,7 @@ pub fn Square.count_2x2_subsquares(self) -> Int {
 // Counts the ways to pick three rows and three columns whose nine cells hold just three symbols.
 // Most uniform squares have none.
 pub fn Square.count_3x3_subsquares(self) -> Int {
+  require @symbols.size <= max_counted_order
   claim result == subsquares.number_of_3x3(@rows())
 
   proof subsquares.naming_keeps_3x3(@grid.rows, @rows())
@@ -234,6 +245,7 @@ fn number_symbols<T: Key + Copy>(symbols: [T]) -> Map<T, u32> {
     refusal is :repeated_symbol(repeat) and is_first_repeat(repeat, symbols)
   }
 
+  claim if succeeds { symbols.size <= max_order }
   claim if succeeds {
     every symbol in symbols { result.has(symbol) }
   }
@@ -244,6 +256,7 @@ fn number_symbols<T: Key + Copy>(symbols: [T]) -> Map<T, u32> {
 
   var numbers = Map<T, u32>()
   for position, symbol in symbols {
+    invariant numbers.size == position
     invariant every known, number in numbers { number < position and symbols[number] == known }
     invariant every earlier in 0..position {
       numbers.get(symbols[earlier]) is some(number) and number == earlier

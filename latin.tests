@@ -55,6 +55,8 @@ test standard_steps {
   1000 => 80_000
 }
 
+expect standard_steps(1 << 48) == 49 << 51
+
 test "a drawn square is where one walk stands after the standard steps and the extra ones" {
   extra_steps = each(0, 1, 168, 1000)
   var rng = random.new(1), walk = Walk.new(7)

@@ -4,11 +4,14 @@
 // as many symbols as each symbol lacks columns, so by Hall's theorem there always is one. It's
 // found by random walks, as in Goel, Kapralov and Khanna, "Perfect matchings in O(n log n) time in
 // regular bipartite graphs" (2010).
+
+part proofs/completion
+
 import random { Rng }
-import ./grid { Grid, is_arrangement, is_rectangle, permutation }
+import ./grid { Grid, is_arrangement, is_rectangle, max_order, permutation }
 
 pub fn complete(rows: [List<u32>], order: Size, edit rng: Rng) -> Grid {
-  proved require rows.size <= order and is_rectangle(rows, order)
+  proved require rows.size <= order <= max_order and is_rectangle(rows, order)
   claim result.order() == order
   claim every row in 0..rows.size {
     every column in 0..order { result.rows[row][column] == rows[row][column] }
@@ -28,12 +31,18 @@ pub fn complete(rows: [List<u32>], order: Size, edit rng: Rng) -> Grid {
     fill_row(edit columns, row, edit rng)
   }
 
-  Grid.new(List.filled_by(order, row => columns.map(column => column[row])))
+  Grid.new(rows_of(columns))
+}
+
+fn rows_of(columns: [List<u32>]) -> List<List<u32>> {
+  proved require every column in columns { column.size == columns.size }
+
+  List.filled_by(columns.size, row => columns.map(column => column[row]))
 }
 
 // Returns the top of a column, followed by the numbers that it lacks.
 fn with_missing(top: [u32], order: Size) -> List<u32> {
-  proved require top.size <= order and top.all_distinct(number => number)
+  proved require top.size <= order <= max_order and top.all_distinct(number => number)
   proved require every number in top { number < order }
   claim is_arrangement(result, order)
   claim every row in 0..top.size { result[row] == top[row] }
@@ -53,7 +62,8 @@ fn with_missing(top: [u32], order: Size) -> List<u32> {
 
 // Swaps a symbol up into this row in each column, so that no two columns have the same one.
 fn fill_row(edit columns: List<List<u32>>, row: Size, edit rng: Rng) {
-  proved require are_columns(columns, columns.size) and row < columns.size
+  proved require are_columns(columns, columns.size) and row < columns.size <= max_order
+  proved require every filled in 0..row { is_filled(columns, filled) }
   claim are_columns(columns, old columns.size) and agree_above(columns, old columns, row)
   claim is_filled(columns, row)
 
@@ -63,7 +73,11 @@ fn fill_row(edit columns: List<List<u32>>, row: Size, edit rng: Rng) {
   var holders = List<u32?>.filled(order, none), picks = List.filled(order, row)
   starts = permutation(order, edit rng)
   for done, start in starts {
-    invariant every i in 0..done { holds_its_symbol(columns, row, holders, starts[i]) }
+    invariant are_columns(columns, order) and agree_above(columns, old columns, row)
+    invariant is_matching(columns, row, holders) and are_picks(picks, row, order)
+    invariant every i in 0..order {
+      holds_its_symbol(columns, row, holders, starts[i]) == (i < done)
+    }
 
     find_path(columns, row, holders, start, edit picks, edit rng)
     follow_path(edit columns, row, edit holders, start, picks)
@@ -80,15 +94,20 @@ fn find_path(
   edit picks: [Size],
   edit rng: Rng,
 ) {
-  proved require every pick in picks { pick >= row }
-  claim every pick in picks { pick >= row }
+  proved require are_columns(columns, columns.size) and row < columns.size
+  proved require every filled in 0..row { is_filled(columns, filled) }
+  proved require is_matching(columns, row, holders) and are_picks(picks, row, columns.size)
+  proved require start < columns.size and not holds_its_symbol(columns, row, holders, start)
+  claim are_picks(picks, row, columns.size)
 
   order = columns.size
   var column = start, first_choice = row
   loop {
-    invariant first_choice >= row and every pick in picks { pick >= row }
+    invariant column < order and row <= first_choice < order and are_picks(picks, row, order)
+    invariant first_choice > row or column == start
 
     picks[column] = first_choice + rng.below(order - first_choice)
+    proof last_row_is_filled(columns, row)
     column = holders[columns[column][picks[column]]] else return
     first_choice = row + 1
   }
@@ -104,20 +123,22 @@ fn follow_path(
 ) {
   spec order = old columns.size
   proved require are_columns(columns, columns.size) and row < columns.size
-  proved require every pick in picks { pick >= row }
+  proved require is_matching(columns, row, holders) and are_picks(picks, row, columns.size)
+  proved require start < columns.size and not holds_its_symbol(columns, row, holders, start)
+  claim is_matching(columns, row, holders)
   claim are_columns(columns, order) and agree_above(columns, old columns, row)
   claim every other in 0..order {
-    if other == start or holds_its_symbol(old columns, row, old holders, other) {
-      holds_its_symbol(columns, row, holders, other)
-    }
+    holds_its_symbol(columns, row, holders, other)
+      == (other == start or holds_its_symbol(old columns, row, old holders, other))
   }
 
   var column = start
   loop {
+    invariant are_columns(columns, order) and is_matching(columns, row, holders)
+    invariant column < order and not holds_its_symbol(columns, row, holders, column)
     invariant every other in 0..order {
-      if other == start or holds_its_symbol(old columns, row, old holders, other) {
-        other == column or holds_its_symbol(columns, row, holders, other)
-      }
+      (other == column or holds_its_symbol(columns, row, holders, other))
+        == (other == start or holds_its_symbol(old columns, row, old holders, other))
     }
 
     columns[column].swap(row, picks[column])
@@ -145,4 +166,15 @@ spec fn is_filled(columns: [List<u32>], row: Int) -> Bool {
 
 spec fn holds_its_symbol(columns: [List<u32>], row: Int, holders: [u32?], column: Int) -> Bool {
   holders.get(columns[column][row]) is some(some(holder)) and holder == column
+}
+
+// Whether each symbol's holder, if it has one, is a column that has it in this row.
+spec fn is_matching(columns: [List<u32>], row: Int, holders: [u32?]) -> Bool {
+  holders.size == columns.size and every symbol in 0..holders.size {
+    if holders[symbol] is some(holder) { holder < columns.size and columns[holder][row] == symbol }
+  }
+}
+
+spec fn are_picks(picks: [Size], row: Int, order: Int) -> Bool {
+  picks.size == order and every column in 0..order { row <= picks[column] < order }
 }

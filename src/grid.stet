@@ -2,11 +2,15 @@
 // latin.stet translates to and from the caller's symbols.
 import random { Rng }
 
+// The symbols are numbered through a Map, which holds no more than this. So each fits in a u32.
+pub const max_order = (1 << 32) - 1
+
 pub type Grid { pub readonly rows: List<List<u32>> }
   claim is_latin(@rows)
+  claim @rows.size <= max_order
 
 pub fn Grid.new(take rows: List<List<u32>>) -> Grid {
-  proved require is_latin(rows)
+  proved require is_latin(rows) and rows.size <= max_order
   claim result.rows == old rows
 
   Grid { rows }
@@ -27,6 +31,7 @@ pub fn Grid.shuffled(self, edit rng: Rng) -> Grid {
 
 // Returns the numbers below `order`, in a random order.
 pub fn permutation(order: Size, edit rng: Rng) -> List<u32> {
+  proved require order <= max_order
   claim is_arrangement(result, order)
   claim every number in 0..order {
     any i in 0..order { result[i] == number }

@@ -7,26 +7,33 @@
 
 part proofs/subsquares
 
-import ./grid { Grid, is_arrangement, is_latin }
+import ./grid { Grid, is_arrangement, is_latin, max_order }
+
+// Up to this order, order^3 fits in an Int. A larger square would take 16 TiB or more.
+pub const max_counted_order = (1 << 21) - 1
 
 pub fn count_2x2(grid: Grid) -> Int {
+  require grid.order() <= max_counted_order
   claim result == number_of_2x2(grid.rows)
 
   var corners = 0
   for top, upper in grid.rows {
     invariant corners == 2 * range_list(0, top).sum(row => with_top_2x2(grid.rows, row))
+    invariant corners <= top * max_counted_order * max_counted_order
 
     column_of = positions(upper)
     spec above = corners
     for bottom in top + 1..grid.order() {
       invariant corners
         == above + 2 * range_list(top + 1, bottom).sum(row => in_rows_2x2(grid.rows, top, row))
+      invariant corners <= above + bottom * max_counted_order
 
       lower = grid.rows[bottom]
       spec before = corners
       for column, symbol in lower {
         invariant corners
           == before + range_list(0, column).sum(a => partners(grid.rows, top, bottom, a))
+        invariant corners <= before + column
 
         proof only_partner(grid.rows, top, bottom, column, column_of[symbol])
         corners += Int(lower[column_of[symbol]] == upper[column])
@@ -40,24 +47,28 @@ pub fn count_2x2(grid: Grid) -> Int {
 }
 
 pub fn count_3x3(grid: Grid) -> Int {
+  require grid.order() <= max_counted_order
   claim result == number_of_3x3(grid.rows)
 
   row_of = List.filled_by(grid.order(), column => positions(grid.rows.map(row => row[column])))
   var total = 0
   for top, upper in grid.rows {
     invariant total == range_list(0, top).sum(row => with_top_3x3(grid.rows, row))
+    invariant total <= top * max_counted_order * max_counted_order
 
     column_of = positions(upper)
     spec above = total
     for middle in top + 1..grid.order() {
       invariant total
         == above + range_list(top + 1, middle).sum(row => with_top_two_3x3(grid.rows, top, row))
+      invariant total <= above + middle * max_counted_order
 
       lower = grid.rows[middle]
       spec before = total
       for a in 0..grid.order() {
         invariant total
           == before + range_list(0, a).sum(left => with_left_3x3(grid.rows, top, middle, left))
+        invariant total <= before + a
 
         b = column_of[lower[a]]
         c = column_of[lower[b]]
@@ -78,7 +89,7 @@ pub fn count_3x3(grid: Grid) -> Int {
 
 // Returns where each number is in a row or a column.
 fn positions(line: [u32]) -> List<u32> {
-  proved require is_arrangement(line, line.size)
+  proved require is_arrangement(line, line.size) and line.size <= max_order
   claim result.size == line.size
   claim every number in 0..line.size {
     result[number] < line.size and line[result[number]] == number

@@ -11,7 +11,7 @@
 part proofs/walk
 
 import random { Rng }
-import ./grid { Grid, has_full_rows, is_latin }
+import ./grid { Grid, has_full_rows, is_latin, max_order }
 
 // For each line of the cube that runs in one direction, the position of its 1.
 type Plane = List<List<u32>>
@@ -19,6 +19,7 @@ type Plane = List<List<u32>>
 // A flaw only exists inside `step`, so a Walk always stands on a Latin square.
 pub type Walk { planes: Planes }
   claim @planes.is_proper()
+  claim @planes.symbol_at.size <= max_order
 
 type Planes {
   symbol_at: Plane,  // by row and column
@@ -34,6 +35,7 @@ data Move { row: Edge, column: Edge, symbol: Edge }
 
 // Starts at the square in which each row is the one above it, moved one place to the left.
 pub fn Walk.new(order: Size) -> Walk {
+  proved require order <= max_order
   claim result.order() == order
 
   sums = List.filled_by(order, a => {
@@ -80,7 +82,7 @@ pub fn Walk.step(edit self, edit rng: Rng) {
 
 // Picks one of the cube's zeros, each equally likely. The 1s in line with it settle the box.
 fn Planes.first_move(self, edit rng: Rng) -> Move {
-  proved require @is_proper()
+  proved require @is_proper() and 2 <= @symbol_at.size <= max_order
   claim @allows(result)
 
   order = @symbol_at.size

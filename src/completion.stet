@@ -79,8 +79,8 @@ fn fill_row(edit columns: List<List<u32>>, row: Size, edit rng: Rng) {
       holds_its_symbol(columns, row, holders, starts[i]) == (i < done)
     }
 
-    find_path(columns, row, holders, start, edit picks, edit rng)
-    follow_path(edit columns, row, edit holders, start, picks)
+    path = find_path(columns, row, holders, start, edit picks, edit rng)
+    follow_path(edit columns, row, edit holders, start, picks, path)
   }
 }
 
@@ -93,22 +93,26 @@ fn find_path(
   start: u32,
   edit picks: [Size],
   edit rng: Rng,
-) {
+) -> ProofOnly<List<u32>> {
   proved require are_columns(columns, columns.size) and row < columns.size
   proved require every filled in 0..row { is_filled(columns, filled) }
   proved require is_matching(columns, row, holders) and are_picks(picks, row, columns.size)
   proved require start < columns.size and not holds_its_symbol(columns, row, holders, start)
   claim are_picks(picks, row, columns.size)
+  claim is_path_to_free_symbol(columns, holders, picks, result, start)
 
   order = columns.size
   var column = start, first_choice = row
+  spec var path: List<u32> = [start]
   loop {
     invariant column < order and row <= first_choice < order and are_picks(picks, row, order)
     invariant first_choice > row or column == start
+    invariant is_path(columns, holders, picks, path, start, column)
 
     picks[column] = first_choice + rng.below(order - first_choice)
     proof last_row_is_filled(columns, row)
-    column = holders[columns[column][picks[column]]] else return
+    column = holders[columns[column][picks[column]]] else return proof_only(path)
+    spec path = extended(path, column)
     first_choice = row + 1
   }
 }
@@ -120,11 +124,14 @@ fn follow_path(
   edit holders: [u32?],
   start: u32,
   picks: [Size],
+  path: ProofOnly<List<u32>>,
 ) {
   spec order = old columns.size
   proved require are_columns(columns, columns.size) and row < columns.size
   proved require is_matching(columns, row, holders) and are_picks(picks, row, columns.size)
   proved require start < columns.size and not holds_its_symbol(columns, row, holders, start)
+  proved require is_path_to_free_symbol(columns, holders, picks, path, start)
+  claim terminates
   claim is_matching(columns, row, holders)
   claim are_columns(columns, order) and agree_above(columns, old columns, row)
   claim every other in 0..order {
@@ -133,7 +140,10 @@ fn follow_path(
   }
 
   var column = start
+  spec var rest: List<u32> = path
   loop {
+    decreases rest.size
+    invariant is_path_to_free_symbol(columns, holders, picks, rest, column)
     invariant are_columns(columns, order) and is_matching(columns, row, holders)
     invariant column < order and not holds_its_symbol(columns, row, holders, column)
     invariant every other in 0..order {
@@ -143,6 +153,7 @@ fn follow_path(
 
     columns[column].swap(row, picks[column])
     column = replace(edit holders[columns[column][row]], column) else return
+    spec rest = rest[1..]
   }
 }
 

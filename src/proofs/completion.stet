@@ -66,3 +66,45 @@ proof fn last_row_is_filled(columns: [List<u32>], row: Int) {
     )
   }
 }
+
+// Whether each column on the path has picked the next one's symbol, and none is on it twice.
+spec fn is_path(
+  columns: [List<u32>],
+  holders: [u32?],
+  picks: [Size],
+  path: [u32],
+  first: u32,
+  last: u32,
+) -> Bool {
+  path.size > 0
+    and path[0] == first
+    and path[path.size - 1] == last
+    and (every i in 0..path.size {
+      path[i] < columns.size and every j in 0..i { path[j] != path[i] }
+    })
+    and every i in 1..path.size {
+      holder_of_pick(columns, holders, picks, path[i - 1]) == path[i]
+    }
+}
+
+spec fn is_path_to_free_symbol(
+  columns: [List<u32>],
+  holders: [u32?],
+  picks: [Size],
+  path: [u32],
+  first: u32,
+) -> Bool {
+  path.last() is some(last)
+    and is_path(columns, holders, picks, path, first, last)
+    and holder_of_pick(columns, holders, picks, last) is none
+}
+
+spec fn holder_of_pick(columns: [List<u32>], holders: [u32?], picks: [Size], column: Int) -> u32? {
+  symbol = try (try columns.get(column)).get(try picks.get(column))
+  try holders.get(symbol)
+}
+
+// The path once it has gone on to this column. If it has been there before, the loop is cut out.
+spec fn extended(path: [u32], column: u32) -> [u32] {
+  if path.find(column) is some(at) { path[..at + 1] } else { path + [column] }
+}

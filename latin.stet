@@ -126,6 +126,7 @@ pub fn complete<T: Key + Copy>(symbols: [T], rows: [List<T>], edit rng: Rng) -> 
     result.square.symbols == symbols and result.square.rows()[..rows.size] == rows
   }
 
+  claim terminates
   claim if succeeds { result.distribution == :not_uniform }
   claim if has_clash(symbols, rows) { fails Refusal.clash(_) }
   claim if fails Refusal.clash(cells) { are_the_clashes(cells, rows, symbols.size) }

@@ -3,7 +3,8 @@
 // A new row is a perfect matching of columns to symbols that they don't have yet. Each column lacks
 // as many symbols as each symbol lacks columns, so by Hall's theorem there always is one. It's
 // found by random walks, as in Goel, Kapralov and Khanna, "Perfect matchings in O(n log n) time in
-// regular bipartite graphs" (2010).
+// regular bipartite graphs" (2010). A walk that's taking far too long gives way to a search that's
+// sure to end.
 
 part proofs/completion
 
@@ -24,11 +25,13 @@ pub fn complete(rows: [List<u32>], order: Size, edit rng: Rng) -> Grid {
     every row in 0..rows.size { columns[column][row] == rows[row][column] }
   }
 
+  // The longest random search that was measured took about order^2 picks.
+  max_random_picks = (100 * order).saturating_mul(order)
   for row in rows.size..order {
     invariant are_columns(columns, order) and agree_above(columns, initial, rows.size)
     invariant every filled in 0..row { is_filled(columns, filled) }
 
-    fill_row(edit columns, row, edit rng)
+    fill_row(edit columns, row, max_random_picks, edit rng)
   }
 
   Grid.new(rows_of(columns))
@@ -61,7 +64,7 @@ fn with_missing(top: [u32], order: Size) -> List<u32> {
 }
 
 // Swaps a symbol up into this row in each column, so that no two columns have the same one.
-fn fill_row(edit columns: List<List<u32>>, row: Size, edit rng: Rng) {
+fn fill_row(edit columns: List<List<u32>>, row: Size, max_random_picks: Int, edit rng: Rng) {
   proved require are_columns(columns, columns.size) and row < columns.size <= max_order
   proved require every filled in 0..row { is_filled(columns, filled) }
   claim are_columns(columns, old columns.size) and agree_above(columns, old columns, row)
@@ -79,7 +82,7 @@ fn fill_row(edit columns: List<List<u32>>, row: Size, edit rng: Rng) {
       holds_its_symbol(columns, row, holders, starts[i]) == (i < done)
     }
 
-    path = find_path(columns, row, holders, start, edit picks, edit rng)
+    path = find_path(columns, row, holders, start, max_random_picks, edit picks, edit rng)
     follow_path(edit columns, row, edit holders, start, picks, path)
   }
 }
@@ -91,10 +94,11 @@ fn find_path(
   row: Size,
   holders: [u32?],
   start: u32,
+  max_random_picks: Int,
   edit picks: [Size],
   edit rng: Rng,
 ) -> ProofOnly<List<u32>> {
-  proved require are_columns(columns, columns.size) and row < columns.size
+  proved require are_columns(columns, columns.size) and row < columns.size <= max_order
   proved require every filled in 0..row { is_filled(columns, filled) }
   proved require is_matching(columns, row, holders) and are_picks(picks, row, columns.size)
   proved require start < columns.size and not holds_its_symbol(columns, row, holders, start)
@@ -104,7 +108,7 @@ fn find_path(
   order = columns.size
   var column = start, first_choice = row
   spec var path: List<u32> = [start]
-  loop {
+  for _ in 0..max_random_picks {
     invariant column < order and row <= first_choice < order and are_picks(picks, row, order)
     invariant first_choice > row or column == start
     invariant is_path(columns, holders, picks, path, start, column)
@@ -114,6 +118,43 @@ fn find_path(
     column = holders[columns[column][picks[column]]] else return proof_only(path)
     spec path = extended(path, column)
     first_choice = row + 1
+  }
+
+  find_path_in_turn(columns, row, holders, start, edit picks)
+}
+
+// Like `find_path`, but each time that a column is reached, it picks its next symbol. It never runs
+// out, since it has one for each other column that could pick the symbol that it holds.
+fn find_path_in_turn(
+  columns: [List<u32>],
+  row: Size,
+  holders: [u32?],
+  start: u32,
+  edit picks: [Size],
+) -> ProofOnly<List<u32>> {
+  spec order = columns.size
+  proved require are_columns(columns, columns.size) and row < columns.size <= max_order
+  proved require every filled in 0..row { is_filled(columns, filled) }
+  proved require is_matching(columns, row, holders) and picks.size == columns.size
+  proved require start < columns.size and not holds_its_symbol(columns, row, holders, start)
+  claim are_picks(picks, row, order)
+  claim is_path_to_free_symbol(columns, holders, picks, result, start)
+
+  picks.fill(row)
+  proof first_picks_leave_room(columns, row, holders, picks, start)
+  var column = start
+  spec var path: List<u32> = [start]
+  loop {
+    decreases picks.sum(pick => order - pick)
+    invariant column < order and are_picks(picks, row, order)
+    invariant is_path(columns, holders, picks, path, start, column)
+    invariant are_picks_paid_for(columns, holders, picks, columns[column][picks[column]])
+
+    spec wanted = columns[column][picks[column]]
+    column = holders[columns[column][picks[column]]] else return proof_only(path)
+    spec path = extended(path, column)
+    proof holder_can_pick_again(columns, row, holders, picks, wanted, column)
+    picks[column] += 1
   }
 }
 
@@ -131,7 +172,6 @@ fn follow_path(
   proved require is_matching(columns, row, holders) and are_picks(picks, row, columns.size)
   proved require start < columns.size and not holds_its_symbol(columns, row, holders, start)
   proved require is_path_to_free_symbol(columns, holders, picks, path, start)
-  claim terminates
   claim is_matching(columns, row, holders)
   claim are_columns(columns, order) and agree_above(columns, old columns, row)
   claim every other in 0..order {

@@ -34,3 +34,19 @@ test "every completion can come up" {
 
   expect seen.size == completions
 }
+
+// No seed is known to use up the real limit, so this passes a small one.
+test "rows are still completed when the random search is cut short" (seed: Int) {
+  var rng = random.new(seed)
+  for order in 1..10 {
+    var walk = Walk.new(order)
+    for _ in 0..rng.below(20) { walk.step(edit rng) }
+
+    top = walk.grid().rows[..rng.below(order)]
+    var columns = List.filled_by(order, column => with_missing(top.map(row => row[column]), order))
+    for row in top.size..order { fill_row(edit columns, row, rng.below(3), edit rng) }
+
+    rows = rows_of(columns)
+    expect is_latin_square(numbers(order), rows) and rows[..top.size] == top
+  }
+}

@@ -1,14 +1,15 @@
-// Why the search for a free symbol always has somewhere to go.
+// Why the search for a free symbol always has somewhere to go, and why it ends.
 
 part of completion
 
 // How many columns have this symbol above this row.
-spec fn count_above(columns: [List<u32>], row: Int, symbol: u32) -> Int {
+spec fn count_above(columns: [List<u32>], row: Int, symbol: Int) -> Int {
   range_list(0, columns.size).count(column => has_above(columns, column, row, symbol))
 }
 
-spec fn has_above(columns: [List<u32>], column: Int, row: Int, symbol: u32) -> Bool {
-  columns.get(column) is some(line) and any above in 0..row { line.get(above) == symbol }
+spec fn has_above(columns: [List<u32>], column: Int, row: Int, symbol: Int) -> Bool {
+  columns.get(column) is some(line)
+    and any above in 0..row { above < line.size and line[above] == symbol }
 }
 
 // Each filled row has the symbol in one more column.
@@ -50,19 +51,120 @@ proof fn last_row_is_filled(columns: [List<u32>], row: Int) {
   prove every a in 0..order, b in 0..order {
     if a != b { columns[a][row] != columns[b][row] }
   } by {
-    spec symbol = columns[a][row]
-    each_row_has_it(columns, row, symbol)
+    next_row_adds(columns, row, a, b)
+  }
+}
+
+// A symbol that's in this row of column a, and perhaps of b, wasn't above it in either.
+proof fn next_row_adds(columns: [List<u32>], row: Int, a: Int, b: Int) {
+  spec order = columns.size
+
+  require are_columns(columns, order), 0 <= row < order, 0 <= a < order, 0 <= b < order
+  require every filled in 0..row { is_filled(columns, filled) }
+
+  spec symbol = columns[a][row]
+  spec is_in_both = a != b and columns[b][row] == symbol
+  claim row + 1 + Int(is_in_both) <= count_above(columns, row + 1, symbol) <= order
+
+  each_row_has_it(columns, row, symbol)
+  count_differs_at(
+    range_list(0, order),
+    a,
+    column => has_above(columns, column, row, symbol),
+    column => column == a or has_above(columns, column, row, symbol),
+  )
+  count_differs_at(
+    range_list(0, order),
+    b,
+    column => column == a or has_above(columns, column, row, symbol),
+    column => column == a
+      or (column == b and is_in_both)
+      or has_above(columns, column, row, symbol),
+  )
+}
+
+// How many columns have this symbol in a filled row, or hold it, or have picked it in turn.
+spec fn count_tried(columns: [List<u32>], picks: [Size], symbol: Int) -> Int {
+  range_list(0, columns.size).count(column => has_tried(columns, picks, column, symbol))
+}
+
+spec fn has_tried(columns: [List<u32>], picks: [Size], column: Int, symbol: Int) -> Bool {
+  picks.get(column) is some(pick) and has_above(columns, column, pick + 1, symbol)
+}
+
+// Whether each holder's pick has only moved on when one more column tried its symbol. The holder of
+// the `wanted` symbol has yet to move.
+spec fn are_picks_paid_for(
+  columns: [List<u32>],
+  holders: [u32?],
+  picks: [Size],
+  wanted: Int,
+) -> Bool {
+  every symbol in 0..holders.size {
+    if holders[symbol] is some(holder) {
+      picks.get(holder) is some(pick)
+        and pick + Int(symbol == wanted) < count_tried(columns, picks, symbol)
+    }
+  }
+}
+
+proof fn first_picks_leave_room(
+  columns: [List<u32>],
+  row: Int,
+  holders: [u32?],
+  picks: [Size],
+  start: Int,
+) {
+  spec order = columns.size
+
+  require are_columns(columns, order), 0 <= row < order, is_matching(columns, row, holders)
+  require every filled in 0..row { is_filled(columns, filled) }
+  require 0 <= start < order, not holds_its_symbol(columns, row, holders, start)
+  require picks.size == order, every column in 0..order { picks[column] == row }
+
+  claim are_picks_paid_for(columns, holders, picks, columns[start][row])
+
+  prove every symbol in 0..order {
+    if holders[symbol] is not none {
+      row + Int(symbol == columns[start][row]) < count_tried(columns, picks, symbol)
+    }
+  } by {
+    prove count_tried(columns, picks, symbol) == count_above(columns, row + 1, symbol)
+    if holders[symbol] is some(holder) { next_row_adds(columns, row, holder, start) }
+  }
+}
+
+proof fn holder_can_pick_again(
+  columns: [List<u32>],
+  row: Int,
+  holders: [u32?],
+  picks: [Size],
+  wanted: Int,
+  holder: u32,
+) {
+  spec order = columns.size
+
+  require are_columns(columns, order),
+    0 <= row < order <= max_order,
+    is_matching(columns, row, holders)
+  require are_picks(picks, row, order), are_picks_paid_for(columns, holders, picks, wanted)
+  require 0 <= wanted < order, holders[wanted] == holder
+
+  spec next = picks[holder] + 1
+  spec moved = picks.with_item_at(holder, next)
+  claim next < order and are_picks_paid_for(columns, holders, moved, columns[holder][next])
+
+  prove count_tried(columns, picks, wanted) <= order
+  prove next < order
+  prove every symbol in 0..order {
+    count_tried(columns, moved, symbol)
+      == count_tried(columns, picks, symbol) + Int(symbol == columns[holder][next])
+  } by {
     count_differs_at(
       range_list(0, order),
-      a,
-      column => has_above(columns, column, row, symbol),
-      column => column == a or has_above(columns, column, row, symbol),
-    )
-    count_differs_at(
-      range_list(0, order),
-      b,
-      column => column == a or has_above(columns, column, row, symbol),
-      column => column == a or column == b or has_above(columns, column, row, symbol),
+      holder,
+      column => has_tried(columns, picks, column, symbol),
+      column => has_tried(columns, moved, column, symbol),
     )
   }
 }

@@ -80,6 +80,7 @@ pub fn draw<T: Key + Copy>(symbols: [T], edit rng: Rng, extra_steps: Size = 0) -
   }
 
   claim if fails { identical(rng, old rng) }
+  claim terminates
   claim if succeeds { result.square.symbols == symbols }
   claim if succeeds { result.distribution == :approximately_uniform }
   claim if succeeds {
@@ -122,11 +123,11 @@ pub fn complete<T: Key + Copy>(symbols: [T], rows: [List<T>], edit rng: Rng) -> 
   claim succeeds == can_start_square(symbols, rows)
   claim if fails refusal { is_first_refusal(refusal, symbols, rows) }
   claim if fails { identical(rng, old rng) }
+  claim terminates
   claim if succeeds {
     result.square.symbols == symbols and result.square.rows()[..rows.size] == rows
   }
 
-  claim terminates
   claim if succeeds { result.distribution == :not_uniform }
   claim if has_clash(symbols, rows) { fails Refusal.clash(_) }
   claim if fails Refusal.clash(cells) { are_the_clashes(cells, rows, symbols.size) }
@@ -177,6 +178,7 @@ pub const max_counted_order = subsquares.max_counted_order
 pub fn Square.count_2x2_subsquares(self) -> Int {
   require @symbols.size <= max_counted_order
   claim result == subsquares.number_of_2x2(@rows())
+  claim terminates
 
   proof subsquares.naming_keeps_2x2(@grid.rows, @rows())
   subsquares.count_2x2(@grid)
@@ -187,6 +189,7 @@ pub fn Square.count_2x2_subsquares(self) -> Int {
 pub fn Square.count_3x3_subsquares(self) -> Int {
   require @symbols.size <= max_counted_order
   claim result == subsquares.number_of_3x3(@rows())
+  claim terminates
 
   proof subsquares.naming_keeps_3x3(@grid.rows, @rows())
   subsquares.count_3x3(@grid)

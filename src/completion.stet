@@ -144,8 +144,8 @@ fn find_path_in_turn(
   proof first_picks_leave_room(columns, row, holders, picks, start)
   var column = start
   spec var path: List<u32> = [start]
-  loop {
-    decreases picks.sum(pick => order - pick)
+  for made in 0..u64(columns.size) * u64(columns.size) {
+    invariant picks.sum() >= made
     invariant column < order and are_picks(picks, row, order)
     invariant is_path(columns, holders, picks, path, start, column)
     invariant are_picks_paid_for(columns, holders, picks, columns[column][picks[column]])
@@ -156,6 +156,9 @@ fn find_path_in_turn(
     proof holder_can_pick_again(columns, row, holders, picks, wanted, column)
     picks[column] += 1
   }
+
+  proof sum_bounds(picks, pick => pick, 0, order - 1)
+  never
 }
 
 // Gives each column on the path its pick, which takes it from the next column on the path.
@@ -181,8 +184,9 @@ fn follow_path(
 
   var column = start
   spec var rest: List<u32> = path
-  loop {
-    decreases rest.size
+  proof pigeonhole_in_range(rest, on_path => Int(on_path), 0, order)
+  for done in 0..columns.size {
+    invariant done + rest.size <= order
     invariant is_path_to_free_symbol(columns, holders, picks, rest, column)
     invariant are_columns(columns, order) and is_matching(columns, row, holders)
     invariant column < order and not holds_its_symbol(columns, row, holders, column)
@@ -195,6 +199,8 @@ fn follow_path(
     column = replace(edit holders[columns[column][row]], column) else return
     spec rest = rest[1..]
   }
+
+  never
 }
 
 // The claims above are written in terms of these definitions, which are never compiled.

@@ -58,6 +58,9 @@ pub fn Walk.grid(self) -> Grid {
   Grid.new(@planes.symbol_at)
 }
 
+// The longest of 16 million measured steps took 23 moves for each symbol.
+const max_random_moves_per_symbol = 1000
+
 // Moves until it next stands on a Latin square, which takes about `order` moves.
 //
 // Measure a walk in these steps, and never in moves. Stopping at the first square after a fixed
@@ -67,17 +70,75 @@ pub fn Walk.step(edit self, edit rng: Rng) {
 
   if @order() < 2 { return }  // There's no other square to go to.
 
-  var move = @planes.first_move(edit rng)
-  loop {
-    // Even with a flaw, the three planes describe one cube.
-    invariant @planes.allows(move)
+  @planes.move_to_square(max_random_moves_per_symbol * @order(), edit rng)
+}
 
-    back = @planes.apply(move)
-    proof no_flaw_is_proper(@planes, back)
+// Moves at random until there's no flaw. If that's taking far too long, it removes the flaw.
+fn Planes.move_to_square(edit self, max_random_moves: Int, edit rng: Rng) {
+  proved require @is_proper() and 2 <= @symbol_at.size <= max_order and max_random_moves >= 1
+  claim @is_proper() and @symbol_at.size == old @symbol_at.size
+
+  var move = @first_move(edit rng)
+  for made in 0..max_random_moves {
+    // Even with a flaw, the three planes describe one cube.
+    invariant @allows(move)
+    invariant made == 0 or move.starts_at_flaw()
+
+    back = @apply(move)
+    proof no_flaw_is_proper(self, back)
     if not back.starts_at_flaw() { return }
     move = back.with_random_ends(edit rng)
-    proof either_end_is_allowed(@planes, back, move)
+    proof either_end_is_allowed(self, back, move)
   }
+
+  @remove_flaw(move)
+}
+
+// Passes the flaw along its row until it's gone. It never comes back to a column that it has left.
+fn Planes.remove_flaw(edit self, first: Move) {
+  spec order = old @symbol_at.size
+  require first.starts_at_flaw()
+  proved require @allows(first)
+  claim @is_proper() and @symbol_at.size == order
+
+  var move = first
+  spec var has_left: List<Bool> = range_list(0, order).map(_ => false)
+  for passes in 0..@symbol_at.size {
+    invariant has_left.count(is_left => is_left) == passes
+    invariant @allows(move) and move.starts_at_flaw() and @symbol_at.size == order
+    invariant has_left.size == order and is_trail(@symbol_at, move, has_left)
+
+    spec before = self
+    next = @pass_flaw_along(move) else return
+    proof trail_grows(before, move, has_left, @symbol_at, next)
+    spec has_left = has_left.with_item_at(move.column.near, true)
+    move = next
+  }
+
+  never
+}
+
+// Makes two moves, which take the flaw to the move's far row, and then back to another column of
+// its own. Returns the move that carries on from there, or none if the flaw has gone.
+fn Planes.pass_flaw_along(edit self, move: Move) -> Move? {
+  require move.starts_at_flaw()
+  proved require @allows(move)
+  claim @symbol_at.size == old @symbol_at.size
+  claim if result is some(next) { @allows(next) and next.starts_at_flaw() } else { @is_proper() }
+  claim if result is some(next) { is_passed_along(old @symbol_at, move, @symbol_at, next) }
+
+  across = @apply(move)
+  proof no_flaw_is_proper(self, across)
+  if not across.starts_at_flaw() { return none }
+
+  home = Move { ..across, column: across.column.swapped_if(true) }
+  proof either_end_is_allowed(self, across, home)
+  proof flaw_has_two_ends(self, across)
+  proof corners_hold_ones(self, home)
+  back = @apply(home)
+  if not back.starts_at_flaw() { return none }
+
+  Move { ..back, symbol: back.symbol.swapped_if(true) }
 }
 
 // Picks one of the cube's zeros, each equally likely. The 1s in line with it settle the box.

@@ -13,6 +13,32 @@ test "every step ends on a Latin square" (seed: Int) {
   }
 }
 
+// No seed is known to use up the real limit, so this passes a small one.
+test "a step still ends on a Latin square when its random moves are cut short" (seed: Int) {
+  var rng = random.new(seed)
+  for order in 2..10 {
+    var planes = Walk.new(order).planes
+    for _ in 0..10 {
+      planes.move_to_square(1 + rng.below(3), edit rng)
+      expect is_latin_square(numbers(order), planes.symbol_at)
+    }
+  }
+}
+
+// A limit that steps did reach would bias the walk, perhaps too little for other tests to see.
+test "steps go just where they would with no limit on their moves" {
+  order = each(3, 8, 31)
+  var rng = random.new(1), walk = Walk.new(order)
+  var plain_rng = random.new(1), planes = Walk.new(order).planes
+  for _ in 0..5000 {
+    walk.step(edit rng)
+    var back = planes.apply(planes.first_move(edit plain_rng))
+    while back.starts_at_flaw() { back = planes.apply(back.with_random_ends(edit plain_rng)) }
+
+    expect walk.planes.symbol_at == planes.symbol_at
+  }
+}
+
 // Nothing is shuffled here, since that would hide a bias among squares of the same family.
 test "the walk alone visits all 576 squares of order 4 equally often" {
   var rng = random.new(1), walk = Walk.new(4), visits = Map<List<List<u32>>, Int>()

@@ -1,6 +1,7 @@
 #!/bin/sh
-# Adds the package to a new program that mustn't panic, and proves that program. A user doesn't get
-# proofs/found/, and has other types of symbol, so a proof that passes here could fail there.
+# Adds the package to a new program that mustn't panic or hang, and proves that program. This can
+# fail where the package's own proofs pass, as it did when a `proved require` called ordinary code,
+# and when a loop's end rested on a `decreases` that needed claims.
 set -eu
 package=$PWD
 folder=$(mktemp -d)
@@ -8,10 +9,13 @@ trap 'rm -rf "$folder"' EXIT
 
 stet new "$folder/user" tool empty
 cd "$folder/user"
-stet add "$package" local/latin
+stet add "$package" local/latin 2>&1 | tee "$folder/added"
+grep -q '^add: passed' "$folder/added"
+if grep -E 'unproved|may not terminate' "$folder/added"; then exit 1; fi
 
 cat > src/main.stet <<'END'
 must not panic
+must terminate
 
 import random
 import local/latin

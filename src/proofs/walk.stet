@@ -1,5 +1,6 @@
 // Why every step of the walk ends on a Latin square. Each plane describes the cube, and a move adds
-// the same weights to all three descriptions, so they go on agreeing.
+// the same weights to all three descriptions, so they go on agreeing. The last few definitions and
+// lemmas show why `remove_flaw` ends.
 
 part of walk
 
@@ -155,5 +156,67 @@ proof fn proper_is_latin(planes: Planes) {
       symbol = planes.symbol_at[row][column]
       planes.column_of[row][symbol] == column and planes.row_of[column][symbol] == row
     }
+  }
+}
+
+// The two 1s on a line through a flaw are in different places.
+proof fn flaw_has_two_ends(planes: Planes, move: Move) {
+  require planes.allows(move), move.starts_at_flaw()
+  claim move.column.far != move.column.kept and move.symbol.far != move.symbol.kept
+
+  prove planes.agree_at(move, move.row.near, move.column.far, move.symbol.near)
+    and planes.agree_at(move, move.row.near, move.column.near, move.symbol.far)
+}
+
+// What `pass_flaw_along` does to its two rows. The flaw's cell gives one of its two symbols to the
+// far row, and the flaw goes to the column where that row had it.
+spec fn is_passed_along(before: [List<u32>], move: Move, after: [List<u32>], next: Move) -> Bool {
+  (near, far) = (move.row.near, move.row.far)
+  next.row.near == near
+    and next.row.far == far
+    and next.column.far == move.column.far
+    and next.column.near != move.column.near
+    and next.symbol.kept == move.symbol.far
+    and before[far][next.column.near] == move.symbol.far
+    and after[near][move.column.near] == move.symbol.kept
+    and after[far][move.column.near] == move.symbol.far
+    and every column in 0..before.size {
+      column == move.column.near
+        or column == move.column.far
+        or column == next.column.near
+        or (after[near][column] == before[near][column]
+          and after[far][column] == before[far][column])
+    }
+}
+
+// Whether the columns that the flaw has left form a chain. Each symbol that the far row has in them
+// is one that the near row has in them too, or is about to keep.
+spec fn is_trail(symbol_at: [List<u32>], move: Move, has_left: [Bool]) -> Bool {
+  not has_left[move.column.near]
+    and not has_left[move.column.far]
+    and every column in 0..has_left.size {
+      symbol = symbol_at[move.row.far][column]
+      not has_left[column] or symbol == move.symbol.kept or any other in 0..has_left.size {
+        has_left[other] and symbol_at[move.row.near][other] == symbol
+      }
+    }
+}
+
+// The near row only has the passed symbol at the flaw, so that symbol leads to a new column.
+proof fn trail_grows(planes: Planes, move: Move, has_left: [Bool], after: [List<u32>], next: Move) {
+  spec order = planes.symbol_at.size
+
+  require planes.allows(move), move.starts_at_flaw(), next.fits(order)
+  require has_left.size == order, is_trail(planes.symbol_at, move, has_left)
+  require after.size == order, has_full_rows(after, order)
+  require is_passed_along(planes.symbol_at, move, after, next)
+
+  claim is_trail(after, next, has_left.with_item_at(move.column.near, true))
+
+  flaw_has_two_ends(planes, move)
+  prove every column in 0..order {
+    column == move.column.near or planes.symbol_at[move.row.near][column] != move.symbol.far
+  } by {
+    prove planes.agree_at(move, move.row.near, move.column.near, move.symbol.far)
   }
 }

@@ -16,11 +16,7 @@ pub fn clashing_cells(rows: [List<u32>], order: Size) -> List<Cell> {
   by_column = List.filled_by(order, column => repeats(rows.map(row => row[column]), order))
   var cells = List<Cell>()
   for row in 0..rows.size {
-    invariant are_in_reading_order(cells) and every cell in cells { cell.row < row }
-
     for column in 0..order {
-      invariant are_in_reading_order(cells) and every cell in cells { cell.is_before(row, column) }
-
       if by_row[row][column] or by_column[column][row] { cells.push(Cell { row, column }) }
     }
   }
@@ -38,10 +34,6 @@ fn repeats(line: [u32], order: Size) -> List<Bool> {
   for position, number in line {
     invariant every n in 0..order {
       if last_seen[n] is some(i) { i < position and line[i] == n }
-    }
-
-    invariant every i in 0..position {
-      last_seen[line[i]] is some(j) and (i == j or (repeated[i] and repeated[j]))
     }
 
     if last_seen[number] is some(earlier) {

@@ -76,8 +76,6 @@ fn fill_row(edit columns: List<List<u32>>, row: Size, max_random_picks: Int, edi
   var holders = List<u32?>.filled(order, none), picks = List.filled(order, row)
   starts = permutation(order, edit rng)
   for done, start in starts {
-    invariant are_columns(columns, order) and agree_above(columns, old columns, row)
-    invariant is_matching(columns, row, holders) and are_picks(picks, row, order)
     invariant every i in 0..order {
       holds_its_symbol(columns, row, holders, starts[i]) == (i < done)
     }

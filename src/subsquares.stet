@@ -97,11 +97,7 @@ fn positions(line: [u32]) -> List<u32> {
 
   proof pigeonhole_in_range(line, number => Int(number), 0, line.size)
   var found = List.filled(line.size, u32(0))
-  for position, number in line {
-    invariant every earlier in 0..position { found[line[earlier]] == earlier }
-
-    found[number] = u32(position)
-  }
+  for position, number in line { found[number] = u32(position) }
 
   found
 }

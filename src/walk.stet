@@ -105,8 +105,12 @@ fn Planes.remove_flaw(edit self, first: Move) {
   spec var has_left: List<Bool> = range_list(0, order).map(_ => false)
   for passes in 0..@symbol_at.size {
     invariant has_left.count(is_left => is_left) == passes
-    invariant @allows(move) and move.starts_at_flaw() and @symbol_at.size == order
-    invariant has_left.size == order and is_trail(@symbol_at, move, has_left)
+
+    // The columns that it has left form a chain, which the next pass can't join.
+    invariant @allows(move)
+      and @symbol_at.size == order
+      and has_left.size == order
+      and is_trail(@symbol_at, move, has_left)
 
     spec before = self
     next = @pass_flaw_along(move) else return

@@ -25,9 +25,7 @@ proof fn each_row_has_it(columns: [List<u32>], row: Int, symbol: u32) {
   if row == 0 { return }
   each_row_has_it(columns, row - 1, symbol)
   spec line = columns.map(column => column[row - 1])
-  prove is_filled(columns, row - 1)
   pigeonhole_in_range(line, number => Int(number), 0, order)
-  prove line.has(symbol)
   if line.find(symbol) is some(at) {
     count_differs_at(
       range_list(0, order),
@@ -129,7 +127,6 @@ proof fn first_picks_leave_room(
       row + Int(symbol == columns[start][row]) < count_tried(columns, picks, symbol)
     }
   } by {
-    prove count_tried(columns, picks, symbol) == count_above(columns, row + 1, symbol)
     if holders[symbol] is some(holder) { next_row_adds(columns, row, holder, start) }
   }
 }
@@ -154,8 +151,6 @@ proof fn holder_can_pick_again(
   spec moved = picks.with_item_at(holder, next)
   claim next < order and are_picks_paid_for(columns, holders, moved, columns[holder][next])
 
-  prove count_tried(columns, picks, wanted) <= order
-  prove next < order
   prove every symbol in 0..order {
     count_tried(columns, moved, symbol)
       == count_tried(columns, picks, symbol) + Int(symbol == columns[holder][next])

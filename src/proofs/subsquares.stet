@@ -53,6 +53,7 @@ proof fn only_candidate(
       range_list(x + 1, order).count(y => is_3x3(rows, top, middle, row, a, x, y))
         == Int(is_closed and row == bottom and x == min(b, c))
     } by {
+      // A 3 by 3 Latin square is cyclic, so only the cycle's columns can make one.
       prove every y in x + 1..order {
         is_3x3(rows, top, middle, row, a, x, y)
           == (is_closed and row == bottom and x == min(b, c) and y == max(b, c))

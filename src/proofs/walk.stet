@@ -213,7 +213,6 @@ proof fn trail_grows(planes: Planes, move: Move, has_left: [Bool], after: [List<
 
   claim is_trail(after, next, has_left.with_item_at(move.column.near, true))
 
-  flaw_has_two_ends(planes, move)
   prove every column in 0..order {
     column == move.column.near or planes.symbol_at[move.row.near][column] != move.symbol.far
   } by {

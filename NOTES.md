@@ -7,14 +7,18 @@
 
 ## Rules that must always hold
 1. Every square that I get has each of my symbols exactly once in every row and every column. I never see a flawed grid.
-2. The rows that I supply come back unchanged, and rows that can be completed are never refused.
+2. The rows that I supply come back unchanged, and rows that can be completed always come back completed.
 3. If my rows clash, I'm told every cell that clashes, and no other.
 4. The walk can give me any square, and each about as often as any other.
 5. A square from the walk is labeled as approximately uniform, and no other square is.
 6. A count of subsquares is exact.
+7. I can make the walk longer, but never shorter.
+8. A call that's refused uses no random numbers, and gives the first refusal that applies in README.md's table.
+9. No call hangs, and none panics unless I break its `require`.
 
 ## Other rules
 - No symbols give the empty square, and aren't refused.
 - Symbols are compared exactly, so "a" and "A" are different.
-- A call that's refused uses no random numbers.
-- A clash lists its cells in reading order. Its message names the first 12, and says how many more there are.
+- If several symbols are repeated, the refusal names the one whose repeat comes first.
+- A row that has the wrong length and an unknown symbol is refused for its length.
+- A clash's message names its first 12 cells, and says how many more there are.

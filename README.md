@@ -62,15 +62,24 @@ Shuffling never changes a count of subsquares, so the counts show whether the wa
 | 2,000 | 1 minute | 2 s | 12 s |
 
 ## What's proved
-These hold for every call that returns, whatever the random numbers. The proofs are checked with Int as the type of symbol, and Char and Text are tested.
+These hold whatever the random numbers are.
 - Every square has each of your symbols exactly once in every row and column. The walk's flawed grids never escape.
-- `complete` and `Square.of` keep your rows unchanged.
-- Input is refused exactly when the table above calls for it. Full rows of your symbols that clash are refused with every clashing cell, and no other.
-- `draw` labels its result as approximately uniform, and `complete` never does.
+- Rows that can be completed come back completed. `complete` and `Square.of` keep your rows unchanged.
+- Input is refused exactly when the table above calls for it, with the first refusal that applies. A clash lists every clashing cell, once and in reading order, and no other.
+- A refused call leaves your generator as it was.
+- `draw` takes exactly `standard_steps(order) + extra_steps` steps, and never takes its square before the standard ones are done. It labels its result as approximately uniform, and `complete` never does.
+- Both counts of subsquares are what you'd get by trying every set of rows and columns of `square.rows()`.
+- Every call ends, and none panics, so a program that says `must not panic` and `must terminate` can use the package.
+
+Where the proofs stop:
+- They're checked with Int as the type of symbol. With Char and Text, test/add.sh proves that calls end and don't panic, and the rest is tested.
+- They say nothing of how long a call takes, or of running out of memory.
+- Three things are up to you. They're checked at run time, and panic if they're wrong: `at` needs a cell inside the square, the counts need an order of at most `max_counted_order` (2,097,151), and `standard_steps` one of at most 2^48.
 
 ## What's only tested
-- That calls return, and don't panic. The walk and the matching are random searches, which in theory end with probability 1.
 - That draws are close to uniform. They're compared with all the squares of orders 2 to 4, and with the exact spread of subsquare counts at orders 5 and 6. Moves are compared with the paper's definition.
+- That `draw` takes all its steps on one walk, and returns a shuffle of the square where that ends.
 - That every completion can come up, at orders up to 5.
-- The counts of subsquares, against trying every set of rows and columns.
-- The order of the clashing cells, which refusal is given when it isn't a clash, and the messages.
+- The messages.
+
+A random search could in theory go on forever. So a step of the walk finishes without random numbers after `1000 * order` moves, and so does a search in the matching after `100 * order^2` picks. The proofs cover those endings. That they're too rare to affect the odds is only measured: no search has used a fortieth of its limit.

@@ -250,3 +250,8 @@ test "a fifth of the standard walk is enough to forget the starting square" {
 
   expect F64(matches) < F64(order) + 4.0 * F64(order).sqrt()
 }
+
+// This takes well under a second. With order^2 work, it would run out of time.
+test "a short input with many symbols is refused without a long wait" {
+  expect Square.of(numbers(500_000), []) fails :too_few_rows
+}

@@ -255,3 +255,28 @@ test "a fifth of the standard walk is enough to forget the starting square" {
 test "a short input with many symbols is refused without a long wait" {
   expect Square.of(numbers(500_000), []) fails :too_few_rows
 }
+
+test "no refusal takes order^2 work, whichever call gives it" {
+  order = 500_000
+  symbols = numbers(order)
+  last = u32(order - 1)
+  var rng = random.new(1)
+  repeat = RepeatedSymbol { first: order - 1, second: order }
+  expect draw(symbols + [last], edit rng) fails :repeated_symbol(repeat)
+  expect Square.of(symbols, [symbols]) fails :too_few_rows
+
+  // Each fault is at the very end, so that all of the input has to be read.
+  but_last = symbols[..order - 1]
+  last_cell = Cell { row: 0, column: order - 1 }
+  cases: List<(List<List<u32>>, Refusal)> = [
+    (List.filled(order + 1, List<u32>()), :too_many_rows),
+    ([symbols, but_last], :wrong_length(1)),
+    ([but_last + [last + 1]], :unknown_symbol(last_cell)),
+    ([but_last + [0]], :clash([Cell { row: 0, column: 0 }, last_cell])),
+  ]
+
+  for (rows, refusal) in cases {
+    expect Square.of(symbols, rows) fails refusal
+    expect complete(symbols, rows, edit rng) fails refusal
+  }
+}

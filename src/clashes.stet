@@ -1,4 +1,5 @@
 // Finds the cells that keep some rows from being part of a Latin square.
+import cost
 import ./grid { has_full_rows }
 
 pub data Cell { row: Size, column: Size }
@@ -11,6 +12,9 @@ pub Cell is Shown {
 pub fn clashing_cells(rows: [List<u32>], order: Size) -> List<Cell> {
   proved require has_full_rows(rows, order)
   claim are_the_clashes(result, rows, order)
+
+  // The work follows the size of the input, even if that's far less than a whole square.
+  claim cost.steps() <= 20 * (rows.size + 1) * (order + 1)
 
   by_row = rows.map(row => repeats(row, order))
   by_column = List.filled_by(order, column => repeats(rows.map(row => row[column]), order))

@@ -16,8 +16,10 @@ pub fn clashing_cells(rows: [List<u32>], order: Size) -> List<Cell> {
   // The work follows the size of the input, even if that's far less than a whole square.
   claim cost.steps() <= 20 * (rows.size + 1) * (order + 1)
 
-  by_row = rows.map(row => repeats(row, order))
-  by_column = List.filled_by(order, column => repeats(rows.map(row => row[column]), order))
+  by_row = rows.map(row => repeats(row))
+  prove cost.steps() <= 8 * (rows.size + 1) * (order + 1)
+  by_column = List.filled_by(order, column => repeats(rows.map(row => row[column])))
+  prove cost.steps() <= 16 * (rows.size + 1) * (order + 1)
   var cells = List<Cell>()
   for row in 0..rows.size {
     for column in 0..order {
@@ -28,19 +30,18 @@ pub fn clashing_cells(rows: [List<u32>], order: Size) -> List<Cell> {
   cells
 }
 
-// Says, for each position in a row or a column, whether another has the same number.
-fn repeats(line: [u32], order: Size) -> List<Bool> {
-  proved require every number in line { number < order }
+// Says, for each position in a row or a column, whether another has the same number. A column may
+// be far shorter than the order, so this uses a Map, and not a list with a place for every number.
+fn repeats(line: [u32]) -> List<Bool> {
   claim result.size == line.size
   claim every i in 0..line.size { result[i] == is_repeated(line, i) }
+  claim cost.steps() <= 6 * (line.size + 1)
 
-  var repeated = List.filled(line.size, false), last_seen = List<Size?>.filled(order, none)
+  var repeated = List.filled(line.size, false), last_seen = Map<u32, Size>()
   for position, number in line {
-    invariant every n in 0..order {
-      if last_seen[n] is some(i) { i < position and line[i] == n }
-    }
+    invariant every n, i in last_seen { i < position and line[i] == n }
 
-    if last_seen[number] is some(earlier) {
+    if last_seen.get(number) is some(earlier) {
       repeated[earlier] = true
       repeated[position] = true
     }

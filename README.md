@@ -67,7 +67,7 @@ These hold whatever the random numbers are.
 - Rows that can be completed come back completed. `complete` and `Square.of` keep your rows unchanged.
 - Input is refused exactly when the table above calls for it, with the first refusal that applies. A clash lists every clashing cell, once and in reading order, and no other.
 - A refused call leaves your generator as it was.
-- `draw` takes exactly `standard_steps(order) + extra_steps` steps, and never takes its square before the standard ones are done. It labels its result as approximately uniform, and `complete` never does.
+- `draw` takes exactly `standard_steps(order) + extra_steps` steps, all on one walk, and returns what it gets by shuffling the square where that ends. It labels its result as approximately uniform, and `complete` never does.
 - Both counts of subsquares are what you'd get by trying every set of rows and columns of `square.rows()`.
 - Every call ends, and none panics, so a program that says `must not panic` and `must terminate` can use the package.
 
@@ -78,7 +78,7 @@ Where the proofs stop:
 
 ## What's only tested
 - That draws are close to uniform. They're compared with all the squares of orders 2 to 4, and with the exact spread of subsquare counts at orders 5 and 6. Moves are compared with the paper's definition.
-- That `draw` takes all its steps on one walk, and returns a shuffle of the square where that ends.
+- That the shuffle only reorders rows, columns and symbols.
 - That every completion can come up, at orders up to 5.
 - The messages.
 

@@ -92,6 +92,16 @@ pub fn draw<T: Key + Copy>(symbols: [T], edit rng: Rng, extra_steps: Size = 0) -
     Walk.step.calls.size >= 8 * symbols.size * symbols.size.bit_width()
   }
 
+  // The square is a shuffle of where one walk stands after all of those steps.
+  claim before Walk.grid(walked) {
+    walked.history.steps == standard_steps(symbols.size) + extra_steps
+  }
+
+  claim before Grid.shuffled(grid, _) { last Walk.grid returned end and identical(end, grid) }
+  claim if succeeds {
+    last Grid.shuffled returned grid and identical(grid, result.square.grid)
+  }
+
   _ = number_symbols(symbols)
   var walk = Walk.new(symbols.size)
   for _ in 0..standard_steps(symbols.size) + extra_steps { walk.step(edit rng) }

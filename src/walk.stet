@@ -17,9 +17,12 @@ import ./grid { Grid, has_full_rows, is_latin, max_order }
 type Plane = List<List<u32>>
 
 // A flaw only exists inside `step`, so a Walk always stands on a Latin square.
-pub type Walk { planes: Planes }
+pub type Walk { planes: Planes, pub readonly history: ProofOnly<History> }
   claim @planes.is_proper()
   claim @planes.symbol_at.size <= max_order
+
+// This lets a claim say how far one particular walk has come, which a count of calls can't.
+pub spec data History { steps: Int }
 
 type Planes {
   symbol_at: Plane,  // by row and column
@@ -36,7 +39,7 @@ data Move { row: Edge, column: Edge, symbol: Edge }
 // Starts at the square in which each row is the one above it, moved one place to the left.
 pub fn Walk.new(order: Size) -> Walk {
   proved require order <= max_order
-  claim result.order() == order
+  claim result.order() == order and result.history.steps == 0
 
   sums = List.filled_by(order, a => {
     List.filled_by(order, b => u32(if a + b < order { a + b } else { a + b - order }))
@@ -46,13 +49,16 @@ pub fn Walk.new(order: Size) -> Walk {
     List.filled_by(order, b => u32(if a <= b { b - a } else { b - a + order }))
   })
 
-  Walk { planes: Planes { symbol_at: sums, column_of: differences, row_of: differences } }
+  Walk {
+    planes: Planes { symbol_at: sums, column_of: differences, row_of: differences },
+    history: proof_only(History { steps: 0 }),
+  }
 }
 
 pub fn Walk.order(self) -> Size { @planes.symbol_at.size }
 
 pub fn Walk.grid(self) -> Grid {
-  claim result.order() == @order()
+  claim result.order() == @order() and result.rows == @planes.symbol_at
 
   proof proper_is_latin(@planes)
   Grid.new(@planes.symbol_at)
@@ -66,8 +72,9 @@ const max_random_moves_per_symbol = 1000
 // Measure a walk in these steps, and never in moves. Stopping at the first square after a fixed
 // number of moves would favor the squares that take longest to get to, however long the walk.
 pub fn Walk.step(edit self, edit rng: Rng) {
-  claim @order() == (old self).order()
+  claim @order() == (old self).order() and @history.steps == old @history.steps + 1
 
+  @history = proof_only(History { steps: @history.steps + 1 })
   if @order() < 2 { return }  // There's no other square to go to.
 
   @planes.move_to_square(max_random_moves_per_symbol * @order(), edit rng)

@@ -67,7 +67,8 @@ These hold whatever the random numbers are.
 - Rows that can be completed come back completed. `complete` and `Square.of` keep your rows unchanged.
 - Input is refused exactly when the table above calls for it, with the first refusal that applies. A clash lists every clashing cell, once and in reading order, and no other.
 - A refused call leaves your generator as it was.
-- `draw` takes exactly `standard_steps(order) + extra_steps` steps, all on one walk, and returns what it gets by shuffling the square where that ends. It labels its result as approximately uniform, and `complete` never does.
+- `draw` takes exactly `standard_steps(order) + extra_steps` steps, all on one walk, and returns what it gets by shuffling the square where that ends. From order 2 up, each step makes at least one move.
+- `draw` labels its result as approximately uniform, and `complete` never does.
 - Both counts of subsquares are what you'd get by trying every set of rows and columns of `square.rows()`.
 - Every call ends, and none panics, so a program that says `must not panic` and `must terminate` can use the package.
 

@@ -74,6 +74,9 @@ const max_random_moves_per_symbol = 1000
 pub fn Walk.step(edit self, edit rng: Rng) {
   claim @order() == (old self).order() and @history.steps == old @history.steps + 1
 
+  // At no order can a step be skipped, or the walk would be shorter than it says.
+  claim if @order() >= 2 { Planes.first_move.calls.size == 1 and Planes.apply called }
+
   @history = proof_only(History { steps: @history.steps + 1 })
   if @order() < 2 { return }  // There's no other square to go to.
 

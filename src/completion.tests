@@ -50,3 +50,16 @@ test "rows are still completed when the random search is cut short" (seed: Int) 
     expect is_latin_square(numbers(order), rows) and rows[..top.size] == top
   }
 }
+
+// A limit that searches did reach would make the rows less random, and no other test would see it.
+test "rows are completed just as they would be with no limit on the picks" {
+  order = each(3, 8, 31)
+  top = cyclic_rows(order)[..each(0, order - 3)]
+  var rng = random.new(1), plain_rng = random.new(1)
+  for _ in 0..200 {
+    var columns = List.filled_by(order, column => with_missing(top.map(row => row[column]), order))
+    for row in top.size..order { fill_row(edit columns, row, Int.max_value(), edit plain_rng) }
+
+    expect complete(top, order, edit rng).rows == rows_of(columns)
+  }
+}

@@ -138,6 +138,13 @@ test "a long message is cut short, but the refusal has every cell" {
   panic("the rows were accepted")
 }
 
+test "a message names up to 12 cells, and only then says how many more there are" {
+  (count, ending) = each((11, ""), (12, ""), (13, "; and 1 more"))
+  cells = List.filled_by(count, column => Cell { row: 0, column })
+  named = List.filled_by(min(count, 12), column => "row 0, column {column}").join("; ")
+  expect "{Refusal.clash(cells)}" == "these cells clash: {named}{ending}"
+}
+
 test "completed rows stay on top, and the square isn't labeled as uniform" (seed: Int) {
   var rng = random.new(seed)
   symbols = "EDCBA".char_list()

@@ -73,7 +73,7 @@ These hold whatever the random numbers are.
 - Every call ends, and none panics, so a program that says `must not panic` and `must terminate` can use the package.
 
 Where the proofs stop:
-- They're checked with Int as the type of symbol. With Char and Text, test/add.sh proves that calls end and don't panic, and the rest is tested.
+- They're checked with Int as the type of symbol. With Char and Text, test/add.sh proves that calls end and don't panic, that `draw` and `complete` give Latin squares for all the input that they should, and that `complete` keeps your rows or gives the right refusal. The rest is tested.
 - They say nothing of how long a call takes, or of running out of memory.
 - Three things are up to you. They're checked at run time, and panic if they're wrong: `at` needs a cell inside the square, the counts need an order of at most `max_counted_order` (2,097,151), and `standard_steps` one of at most 2^48.
 

@@ -20,11 +20,27 @@ must terminate
 import random
 import local/latin
 
-fn use_every_call<T: Key + Copy>(symbols: [T]) fails latin.Refusal {
+// The package's own proofs are for Int, so these ask for its main promises with other symbols.
+fn drawn_rows<T: Key + Copy>(symbols: [T]) -> List<List<T>> fails latin.Refusal {
+  claim succeeds == latin.are_distinct(symbols)
+  claim if succeeds { latin.is_latin_square(symbols, result) }
+
   var rng = random.new(1)
-  drawn = latin.draw(symbols, edit rng).square
-  completed = latin.complete(symbols, drawn.rows().first_items(1), edit rng).square
-  square = latin.Square.of(symbols, completed.rows())
+  latin.draw(symbols, edit rng).square.rows()
+}
+
+fn completed_rows<T: Key + Copy>(symbols: [T], rows: [List<T>]) -> List<List<T>>
+    fails latin.Refusal {
+  claim succeeds == latin.can_start_square(symbols, rows)
+  claim if succeeds { latin.is_latin_square(symbols, result) and result[..rows.size] == rows }
+  claim if fails refusal { latin.is_first_refusal(refusal, symbols, rows) }
+
+  var rng = random.new(1)
+  latin.complete(symbols, rows, edit rng).square.rows()
+}
+
+fn use_every_call<T: Key + Copy>(symbols: [T]) fails latin.Refusal {
+  square = latin.Square.of(symbols, completed_rows(symbols, drawn_rows(symbols).first_items(1)))
   if 1 <= square.order() <= latin.max_counted_order {
     _ = square.at(0, 0)
     _ = square.count_2x2_subsquares()

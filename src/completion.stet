@@ -25,7 +25,7 @@ pub fn complete(rows: [List<u32>], order: Size, edit rng: Rng) -> Grid {
     every row in 0..rows.size { columns[column][row] == rows[row][column] }
   }
 
-  // The longest random search that was measured took about order^2 picks.
+  // The longest random search that was measured took under 3 * order^2 picks.
   max_random_picks = (100 * order).saturating_mul(order)
   for row in rows.size..order {
     invariant are_columns(columns, order) and agree_above(columns, initial, rows.size)

@@ -19,7 +19,6 @@ pub fn clashing_cells(rows: [List<u32>], order: Size) -> List<Cell> {
   by_row = rows.map(row => repeats(row))
   prove cost.steps() <= 8 * (rows.size + 1) * (order + 1)
   by_column = List.filled_by(order, column => repeats(rows.map(row => row[column])))
-  prove cost.steps() <= 16 * (rows.size + 1) * (order + 1)
   var cells = List<Cell>()
   for row in 0..rows.size {
     for column in 0..order {

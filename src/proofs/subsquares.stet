@@ -72,6 +72,7 @@ proof fn only_candidate(
   sum_of_one(middle + 1, order, bottom, row => in_rows_3x3(rows, top, middle, row, a))
 }
 
+// The prover can do without this, but it's why the count only has to look for rotations.
 proof fn subsquare_is_cyclic(
   rows: [List<u32>],
   top: Int,

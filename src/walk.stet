@@ -64,7 +64,7 @@ pub fn Walk.grid(self) -> Grid {
   Grid.new(@planes.symbol_at)
 }
 
-// The longest of 500 million measured steps took 24 moves for each symbol.
+// The longest of 400 million measured steps took 24 moves for each symbol.
 const max_random_moves_per_symbol = 1000
 
 // Moves until it next stands on a Latin square, which takes about `order` moves.

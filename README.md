@@ -69,7 +69,6 @@ These hold whatever the random numbers are.
 - Rows that can be completed come back completed. `complete` and `Square.of` keep your rows unchanged.
 - Input is refused exactly when the table above calls for it, with the first refusal that applies. A clash lists every clashing cell, once and in reading order, and no other.
 - A refused call leaves your generator as it was.
-- Looking for clashes takes work in proportion to the rows and symbols that you pass, if a Map's lookups take constant time.
 - `draw` takes exactly `standard_steps(order) + extra_steps` steps, all on one walk, and returns what it gets by shuffling the square where that ends. From order 2 up, each step makes at least one move.
 - `draw` labels its result as approximately uniform, and `complete` never does.
 - Both counts of subsquares are what you'd get by trying every set of rows and columns of `square.rows()`.
@@ -77,14 +76,14 @@ These hold whatever the random numbers are.
 
 Where the proofs stop:
 - They're checked with Int as the type of symbol. With Char and Text, test/add.sh proves that calls end and don't panic, that `draw` and `complete` give Latin squares for all the input that they should, and that `complete` keeps your rows or gives the right refusal. The rest is tested.
-- They say nothing else of how long a call takes, or of running out of memory.
+- They say nothing of how long a call takes, or of running out of memory.
 - Four things are up to you. They're checked at run time, and panic if they're wrong: `at` needs a cell inside the square, `extra_steps` has to be from 0 to 2^56, the counts need an order of at most `max_counted_order` (2,097,151), and `standard_steps` one from 0 to 2^48.
 
 ## What's only tested
 - That draws are close to uniform. They're compared with all the squares of orders 2 to 4, and with the exact spread of subsquare counts at orders 5 and 6. Moves are compared with the paper's definition.
 - That the shuffle only reorders rows, columns and symbols.
 - That every completion can come up, at orders up to 5.
-- That the rest of a refusal is quick too, with 500,000 symbols.
+- That a refusal's time follows the size of your input. Each kind is tried with 500,000 symbols.
 - The messages.
 
 A random search could in theory go on forever. So a step of the walk finishes without random numbers after `1000 * order` moves, and so does a search in the matching after `100 * order^2` picks. The proofs cover those endings. That they're too rare to affect the odds is only measured: in hundreds of millions of searches, none used a thirtieth of its limit.

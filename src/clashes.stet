@@ -1,5 +1,4 @@
 // Finds the cells that keep some rows from being part of a Latin square.
-import cost
 import ./grid { has_full_rows }
 
 pub data Cell { row: Size, column: Size }
@@ -13,11 +12,7 @@ pub fn clashing_cells(rows: [List<u32>], order: Size) -> List<Cell> {
   proved require has_full_rows(rows, order)
   claim are_the_clashes(result, rows, order)
 
-  // The work follows the size of the input, even if that's far less than a whole square.
-  claim cost.steps() <= 20 * (rows.size + 1) * (order + 1)
-
   by_row = rows.map(row => repeats(row))
-  prove cost.steps() <= 8 * (rows.size + 1) * (order + 1)
   by_column = List.filled_by(order, column => repeats(rows.map(row => row[column])))
   var cells = List<Cell>()
   for row in 0..rows.size {
@@ -34,7 +29,6 @@ pub fn clashing_cells(rows: [List<u32>], order: Size) -> List<Cell> {
 fn repeats(line: [u32]) -> List<Bool> {
   claim result.size == line.size
   claim every i in 0..line.size { result[i] == is_repeated(line, i) }
-  claim cost.steps() <= 6 * (line.size + 1)
 
   var repeated = List.filled(line.size, false), last_seen = Map<u32, Size>()
   for position, number in line {

@@ -1,16 +1,12 @@
 # Notes
 
 ## Open questions
-- SPEC.md doesn't say where supplied rows go. They become the top rows, in the order given.
-- It doesn't say how small a "small subsquare" is. Those of 2 by 2 and of 3 by 3 are counted.
-- It labels the walk's results as approximately uniform, which wouldn't be true of a very short walk. So a caller can make the walk longer, but not shorter.
-- It says that rows are "refused with the clashing cells". Rows that are also too many, the wrong length or hold an unknown symbol are refused for that, with no list of clashes. The alternative is to list the clashes as well.
-- It doesn't say where the "random numbers" come from. They come from a `random.Rng`, whose 2^64 seeds are fewer than the squares of order 8. The alternative is to let callers supply their own source.
+None.
 
 ## Rules that must always hold
 1. Every square that I get has each of my symbols exactly once in every row and every column. I never see a flawed grid.
 2. The rows that I supply come back unchanged, and rows that can be completed always come back completed.
-3. If my rows clash, and nothing else is wrong with my input, I'm told every cell that clashes, and no other.
+3. If my rows or clues clash, and nothing else is wrong with my input, I'm told every cell that clashes, and no other. Blanks never clash.
 4. Given ideal random numbers, the walk can give me any square, and each about as often as any other.
 5. A square from the walk is labeled as approximately uniform, and no other square is.
 6. A count of subsquares is exact.
@@ -18,6 +14,11 @@
 8. A call that's refused uses no random numbers, and gives the first refusal that applies in README.md's table.
 9. No call hangs, and none panics unless I break its `require` or pass a number outside a parameter's type.
 10. A refusal takes time in proportion to what I passed, and not to the square that I asked for.
+11. A puzzle's clues have exactly one solution, the square that I gave, whatever the level, pins, limit or random numbers. Pinned cells stay as clues.
+12. A verdict is never wrong, and every square in it is Latin and keeps all my clues.
+13. What's called easy or minimal is so.
+14. Easy clues and level easy need no guesses, and raising the limit never changes a verdict that was decided.
+15. The same seed gives the same square or puzzle.
 
 ## Other rules
 - No symbols give the empty square, and aren't refused.
@@ -25,3 +26,8 @@
 - If several symbols are repeated, the refusal names the one whose repeat comes first.
 - A row that has the wrong length and an unknown symbol is refused for its length.
 - A clash's message names its first 12 cells, and says how many more there are.
+- Input gets one refusal, so rows that clash and have an earlier fault too get no list of clashes.
+- Random numbers come only from a `random.Rng`.
+- Every symbol that's tried in a blank that isn't forced counts as a guess, even the last one left to try there.
+- Clues have no solution, with no guess needed, if filling forced blanks leaves a blank that no symbol fits, or a row or column with no place for a symbol that it lacks.
+- At level any, the clues are some or all of those that level easy gives for the same seed. With a limit of 0 they're the same.

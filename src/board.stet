@@ -1,4 +1,5 @@
 // A partly filled square, on which symbols can be tried and taken back.
+import ./grid { Grid }
 import ./needs { Entry, Kind, Need, Needs }
 
 // Each filled cell has a depth, which says when it's taken back. A clue's is 0.
@@ -68,6 +69,21 @@ pub fn Board.fill_forced(edit self, depth: Size) -> Outcome {
   }
 
   never
+}
+
+// The entries that fit, of those that would meet this need.
+pub fn Board.ways(self, need: Need) -> List<Entry> {
+  var ways = List<Entry>()
+  for z in 0..@order() {
+    if @needs.fits(need.way(z)) { ways.push(need.way(z)) }
+  }
+
+  ways
+}
+
+// The square on a board that's finished.
+pub fn Board.grid(self) -> Grid {
+  Grid.new(@cells.map(row => row.map(cell => cell else never)))
 }
 
 fn Board.first_way(self, need: Need) -> Entry? {

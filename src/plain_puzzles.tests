@@ -66,6 +66,31 @@ pub fn with_forced_filled(clues: Clues) -> Clues {
 
 pub fn is_easy(clues: Clues) -> Bool { with_forced_filled(clues).all(row => not row.has(none)) }
 
+// Returns up to two solutions, by trying each symbol in the first blank.
+pub fn solutions(clues: Clues) -> List<List<List<u32>>> {
+  row = clues.find_where(cells => cells.has(none))
+    else return [clues.map(cells => cells.filter_map(cell => cell))]
+  column = clues[row].find(none) else never
+  var found = List<List<List<u32>>>()
+  for symbol in 0..u32(clues.size) {
+    if found.size < 2 and fits(clues, row, column, symbol) {
+      found.append(solutions(with_cell(clues, row, column, symbol)))
+    }
+  }
+
+  found.first_items(2)
+}
+
+pub fn keeps(rows: [List<u32>], clues: Clues) -> Bool {
+  for row, cells in clues {
+    for column, cell in cells {
+      if cell is some(symbol) and rows[row][column] != symbol { return false }
+    }
+  }
+
+  true
+}
+
 pub fn with_cell(clues: Clues, row: Int, column: Int, cell: u32?) -> Clues {
   var changed = clues
   changed[row][column] = cell

@@ -1,0 +1,83 @@
+import random
+import ./completion
+import ./plain { is_latin_square, numbers }
+import ./plain_puzzles { Clues, clues_of, is_easy, keeps, scattered_clues, solutions, some_of }
+
+fn expect_right_verdict(clues: Clues) {
+  expected = solutions(clues)
+  match solve(clues, 100_000) {
+    :no_solution => { expect expected.is_empty() }
+    :one(grid, is_called_easy) => {
+      expect expected == [grid.rows] and is_called_easy == is_easy(clues)
+    }
+    :several(first, second) => {
+      expect expected.size == 2 and first.rows != second.rows
+      for rows in [first.rows, second.rows] {
+        expect is_latin_square(numbers(clues.size), rows) and keeps(rows, clues)
+      }
+    }
+    :undecided => panic("small clues were undecided")
+  }
+}
+
+// Checks these clues, and all that can be had by adding more from this cell on.
+fn count_right_verdicts(clues: Clues, from: Int) -> Int {
+  expect_right_verdict(clues)
+  var count = 1
+  for cell in from..clues.size * clues.size {
+    (row, column) = (cell / clues.size, cell % clues.size)
+    for symbol in numbers(clues.size) {
+      if plain_puzzles.fits(clues, row, column, symbol) {
+        count += count_right_verdicts(plain_puzzles.with_cell(clues, row, column, symbol), cell + 1)
+      }
+    }
+  }
+
+  count
+}
+
+test "all the clues of orders 0 to 3 get the right verdict" {
+  (order, count) = each((0, 1), (1, 2), (2, 35), (3, 11_776))
+  expect count_right_verdicts(List.filled(order, List<u32?>.filled(order, none)), 0) == count
+}
+
+test "scattered clues, and parts of a square, get the right verdict" (seed: Int) {
+  var rng = random.new(seed)
+  for order in 4..=5 { expect_right_verdict(scattered_clues(order, edit rng)) }
+  for order in 4..=7 {
+    expect_right_verdict(some_of(completion.complete([], order, edit rng).rows, 0.45, edit rng))
+  }
+}
+
+test "a verdict that's decided stays the same as the limit is raised" (seed: Int) {
+  var rng = random.new(seed)
+  square = completion.complete([], 7, edit rng)
+  for clues in [scattered_clues(7, edit rng), some_of(square.rows, 0.4, edit rng)] {
+    final = solve(clues, Int.max_value())
+    var limit = 0
+    while solve(clues, limit) is :undecided { limit += 1 }
+
+    for higher in limit..limit + 3 { expect solve(clues, higher) == final }
+  }
+}
+
+fn guesses_needed(text: Str) -> Int {
+  var limit = 0
+  while solve(clues_of(text), limit) is :undecided { limit += 1 }
+
+  limit
+}
+
+test guesses_needed {
+  "A../.B./..."         => 0
+  "A./.B"               => 0
+  "../.."               => 2
+  "..CD/..DC/CDAB/DCBA" => 2
+}
+
+// Three blanks in the top row can each hold only A or B, and every need has two ways or more.
+test "clues can need guesses to show that they have no solution" {
+  clues = clues_of("......./CDE..../DEF..../EFG..../FGC..../GCD..../.......")
+  expect solve(clues, 0) is :undecided
+  expect solve(clues, 100_000) is :no_solution
+}

@@ -4,18 +4,19 @@
 //     sample = latin.draw(['A', 'B', 'C', 'D'], edit rng)
 //     for row in sample.square.rows() { Console.print("{row}") }
 //
-// Rows, columns and positions are counted from 0.
+// Rows, columns and positions are counted from 0. The calls for puzzles are in src/puzzles.stet.
 
 pub module
 
 must not panic
 
-part src/proofs/latin
+part src/puzzles, src/proofs/latin
 
 import random { Rng }
 import ./src/clashes { are_the_clashes, clashes_at, clashing_cells }
 import ./src/completion
 import ./src/grid { Grid, has_full_rows, is_latin, is_rectangle, max_order }
+import ./src/search
 import ./src/subsquares
 import ./src/walk { Walk }
 

@@ -287,3 +287,90 @@ test "no refusal takes order^2 work, whichever call gives it" {
     expect complete(symbols, rows, edit rng) fails refusal
   }
 }
+
+// Reads a grid such as "A./.B", in which a dot is a blank and a slash ends a row.
+fn clues_of(text: Str) -> List<List<Char?>> {
+  text.split('/').map(row => row.char_list().map(letter => clue_of(letter)))
+}
+
+fn clue_of(letter: Char) -> Char? {
+  if letter == '.' { none } else { letter }
+}
+
+fn text_of(square: Square<Char>) -> Text {
+  square.rows().map(row => row.map(letter => "{letter}").join("")).join("/")
+}
+
+fn letters(order: Size) -> List<Char> { "ABCDEFGHIJKLMNOPQRSTUVWXYZ"[..order].char_list() }
+
+fn verdict_of(text: Str, max_guesses: GuessLimit) -> Text {
+  clues = clues_of(text)
+  match solve(letters(clues[0].size), clues, max_guesses) catch refusal { return "{refusal}" } {
+    :no_solution => "no solution"
+    :one(only) => "{text_of(only.square)}, {if only.is_easy { "easy" } else { "not easy" }}"
+    :several(first, second) => [text_of(first), text_of(second)].sorted().join(" and ")
+    :undecided => "undecided"
+  }
+}
+
+test verdict_of {
+  "A../.B./...", 100_000                   => "ACB/CBA/BAC, easy"
+  "A../.B./...", 0                         => "ACB/CBA/BAC, easy"
+  "A./.B", 100_000                         => "no solution"
+  "A../.A./..B", 100_000                   => "no solution"
+  "..CD/..DC/CDAB/DCBA", 100_000           => "ABCD/BADC/CDAB/DCBA and BACD/ABDC/CDAB/DCBA"
+  "..CD/..DC/CDAB/DCBA", 0                 => "undecided"
+  ".A.../..CE./.C..E/...BC/B....", 100_000 => "CAEDB/ABCED/DCBAE/EDABC/BEDCA, easy"
+  ".A.D./..C../...AE/..AB./B....", 100_000 => "CAEDB/ABCED/DCBAE/EDABC/BEDCA, not easy"
+  ".A.D./..C../...AE/..AB./B....", 0       => "undecided"
+  "A.A/.../A.B", 100_000                   => "these cells clash: row 0, column 0; row 0, column 2; row 2, column 0"
+  "A../.B.", 100_000                       => "there are fewer rows than symbols"
+  "A.A/...", 100_000                       => "these cells clash: row 0, column 0; row 0, column 2"
+  "A../.Z./...", 100_000                   => "row 1, column 1 isn't one of the symbols"
+}
+
+test "with no symbols and no rows, the one solution is the empty square" {
+  expect solve(letters(0), []) is :one(only) and only.square.order() == 0 and only.is_easy
+}
+
+test "clues are solved in any symbols, and the default limit allows guesses" {
+  teas: List<Text> = ["Keemun", "Assam"]
+  expect solve(teas, [[none, "Keemun"], [none, none]]) is :one(only)
+    and only.square.rows() == [["Assam", "Keemun"], ["Keemun", "Assam"]]
+  expect solve(teas, [[none, none], [none, none]]) is :several(_, _)
+  expect default_max_guesses == 100_000
+}
+
+test "clues with no blanks are refused just as a square is" (seed: Int) {
+  var rng = random.new(seed)
+  symbols = each("ABC", "AB", "ABA").char_list()
+  var rows = rows_of(["ABC", "BCA", "CAB", "ABC"][..rng.below(5)])
+  for edit row in rows {
+    if rng.chance(0.3) { row[rng.below(3)] = rng.choice(['A', 'B', 'Z']) else never }
+    if rng.chance(0.1) { row.truncate(2) }
+  }
+
+  clues: List<List<Char?>> = rows.map(row => row.map(letter => clue_of(letter)))
+  square = Square.of(symbols, rows) catch refusal {
+    expect solve(symbols, clues) fails refusal
+    return
+  }
+
+  expect solve(symbols, clues) is :one(only) and only.square == square
+}
+
+test "no refusal of clues takes order^2 work" {
+  order = 500_000
+  symbols = numbers(order)
+  blanks = List<u32?>.filled(order - 1, none)
+  last_cell = Cell { row: 0, column: order - 1 }
+  cases: List<(List<List<u32?>>, Refusal)> = [
+    (List.filled(order + 1, List<u32?>()), :too_many_rows),
+    ([blanks + [none], blanks], :wrong_length(1)),
+    ([blanks + [u32(order)]], :unknown_symbol(last_cell)),
+    ([blanks[1..] + [0, 0]], :clash([Cell { row: 0, column: order - 2 }, last_cell])),
+    ([blanks + [none]], :too_few_rows),
+  ]
+
+  for (clues, refusal) in cases { expect solve(symbols, clues) fails refusal }
+}

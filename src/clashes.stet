@@ -1,5 +1,4 @@
 // Finds the cells that keep some rows from being part of a Latin square.
-import ./grid { has_full_rows }
 
 pub data Cell { row: Size, column: Size }
 
@@ -7,9 +6,9 @@ pub Cell is Shown {
   fn text(self) -> Text { "row {@row}, column {@column}" }
 }
 
-// Returns each cell that has the same number as another in its row or column, in reading order.
-pub fn clashing_cells(rows: [List<u32>], order: Size) -> List<Cell> {
-  proved require has_full_rows(rows, order)
+// Returns each cell that has the same value as another in its row or column, in reading order.
+pub fn clashing_cells<T: Key + Copy>(rows: [List<T>], order: Size) -> List<Cell> {
+  proved require every row in 0..rows.size { rows[row].size == order }
   claim are_the_clashes(result, rows, order)
 
   by_row = rows.map(row => repeats(row))
@@ -26,11 +25,11 @@ pub fn clashing_cells(rows: [List<u32>], order: Size) -> List<Cell> {
 
 // Says, for each position in a row or a column, whether another has the same number. A column may
 // be far shorter than the order, so this uses a Map, and not a list with a place for every number.
-fn repeats(line: [u32]) -> List<Bool> {
+fn repeats<T: Key + Copy>(line: [T]) -> List<Bool> {
   claim result.size == line.size
   claim every i in 0..line.size { result[i] == is_repeated(line, i) }
 
-  var repeated = List.filled(line.size, false), last_seen = Map<u32, Size>()
+  var repeated = List.filled(line.size, false), last_seen = Map<T, Size>()
   for position, number in line {
     invariant every n, i in last_seen { i < position and line[i] == n }
 
@@ -45,7 +44,7 @@ fn repeats(line: [u32]) -> List<Bool> {
   repeated
 }
 
-spec fn is_repeated(line: [u32], position: Int) -> Bool {
+spec fn is_repeated<T: Exact>(line: [T], position: Int) -> Bool {
   any other in 0..line.size { other != position and line[other] == line[position] }
 }
 

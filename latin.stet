@@ -13,6 +13,7 @@ must not panic
 part src/puzzles, src/proofs/latin
 
 import random { Rng }
+import ./src/blanking
 import ./src/clashes { are_the_clashes, clashes_at, clashing_cells }
 import ./src/completion
 import ./src/grid { Grid, has_full_rows, is_latin, is_rectangle, max_order }
@@ -43,6 +44,7 @@ pub type Refusal =
   | wrong_length(Size)    // The first row that doesn't have a cell for each symbol.
   | unknown_symbol(Cell)  // The first cell that holds something other than one of the symbols.
   | clash(List<Cell>)     // Every cell that matches another in its row or column, in reading order.
+  | pin_outside(Cell)     // The first pinned cell that isn't in the square.
 
 pub type Cell = clashes.Cell
 
@@ -58,6 +60,7 @@ Refusal is Shown {
       :wrong_length(row) => "row {row} doesn't have one cell for each symbol"
       :unknown_symbol(cell) => "{cell} isn't one of the symbols"
       :clash(cells) => "these cells clash: {list_briefly(cells)}"
+      :pin_outside(cell) => "{cell} is pinned, but isn't in the square"
     }
   }
 }
@@ -335,6 +338,7 @@ pub spec fn is_first_refusal<T: Exact>(refusal: Refusal, symbols: [T], rows: [Li
       and is_first_unknown(symbols, rows[cell.row], cell.column)
     :clash(cells) => has_clash(symbols, rows) and are_the_clashes(cells, rows, symbols.size)
     :too_few_rows => can_start_square(symbols, rows) and rows.size < symbols.size
+    :pin_outside(_) => false
   }
 }
 

@@ -1,5 +1,6 @@
 import random
 import ./src/plain { chi_squared, numbers }
+import ./src/plain_puzzles
 
 test "a drawn square has each symbol once in every row and column" (
   symbols: List<Text>,
@@ -373,4 +374,124 @@ test "no refusal of clues takes order^2 work" {
   ]
 
   for (clues, refusal) in cases { expect solve(symbols, clues) fails refusal }
+}
+
+fn square_of(text: Str) -> Square<Char> {
+  rows = rows_of(text.split('/').list())
+  Square.of(letters(rows.size), rows)
+}
+
+fn count_clues<T: Key + Copy>(puzzle: Puzzle<T>) -> Int {
+  puzzle.clues.sum(row => row.count(clue => clue is not none))
+}
+
+// Tries all 512 sets of the square's cells.
+fn minimal_clues_of_order_3() -> Set<plain_puzzles.Clues> {
+  is_unique = List.filled_by(512, set => plain_puzzles.solutions(cells_in(set)).size == 1)
+  var minimal = Set<plain_puzzles.Clues>()
+  for set in 0..512 {
+    smaller = List.filled_by(9, cell => set & ~(1 << cell)).filter(other => other != set)
+    if is_unique[set] and not smaller.any(other => is_unique[other]) { minimal.add(cells_in(set)) }
+  }
+
+  minimal
+}
+
+fn cells_in(set: Int) -> plain_puzzles.Clues {
+  var clues = plain_puzzles.clues_of("ABC/BCA/CAB")
+  for cell in 0..9 {
+    if (set & (1 << cell)) == 0 { clues[cell / 3][cell % 3] = none }
+  }
+
+  clues
+}
+
+test "each of the 27 minimal puzzles of order 3 comes up, and no other" {
+  level = each(Level.all)
+  square = Square.of(numbers(3), plain.cyclic_rows(3))
+  var sizes = Map<plain_puzzles.Clues, Int>()
+  for seed in 0..5000 {
+    var rng = random.new(seed)
+    puzzle = make_puzzle(square, edit rng, level)
+    expect puzzle.is_easy and puzzle.is_known_minimal and puzzle.solution == square
+    sizes[puzzle.clues] = count_clues(puzzle)
+  }
+
+  expect Set.of(sizes.keys()) == minimal_clues_of_order_3()
+  expect sizes.values().sorted() == List.filled(9, 2) + List.filled(18, 3)
+}
+
+fn top_cells(count: Size) -> List<Cell> {
+  List.filled_by(count, i => Cell { row: i / 3, column: i % 3 })
+}
+
+test "with the top row pinned, once or twice, the clues are that row and one more" (seed: Int) {
+  var rng = random.new(seed)
+  pins = top_cells(3) + top_cells(each(0, 2))
+  puzzle = make_puzzle(square_of("ABC/BCA/CAB"), edit rng, each(Level.all), pins)
+  expect puzzle.clues[0] == clues_of("ABC")[0] and count_clues(puzzle) == 4
+}
+
+test "with every cell pinned, the clues are the whole square" {
+  var rng = random.new(1)
+  square = square_of("ABC/BCA/CAB")
+  puzzle = make_puzzle(square, edit rng, each(Level.all), top_cells(9), each(0, 100_000))
+  expect puzzle.clues == clues_of("ABC/BCA/CAB") and puzzle.is_easy and puzzle.is_known_minimal
+}
+
+test "the smallest squares need no clues" {
+  var rng = random.new(1)
+  level = each(Level.all)
+  puzzle = make_puzzle(square_of("A"), edit rng, level)
+  expect puzzle.clues == clues_of(".") and puzzle.is_easy and puzzle.is_known_minimal
+  expect make_puzzle(Square.of(letters(0), []), edit rng, level).clues.is_empty()
+}
+
+test "the first pin outside the square is refused, and no random numbers are used" {
+  var rng = random.new(1), unused = random.new(1)
+  square = square_of("ABC/BCA/CAB")
+  outside = each(Cell { row: 3, column: 0 }, Cell { row: 0, column: 3 })
+  pins = [Cell { row: 0, column: 0 }, outside, Cell { row: 0, column: 5 }]
+  expect make_puzzle(square, edit rng, each(Level.all), pins) fails :pin_outside(outside)
+  expect rng.next() == unused.next()
+}
+
+expect "{Refusal.pin_outside(Cell { row: 3, column: 0 })}"
+  == "row 3, column 0 is pinned, but isn't in the square"
+
+test "a puzzle of order 9 has one solution, and at level any it can't spare a clue" (seed: Int) {
+  var rng = random.new(seed)
+  symbols = "IHGFEDCBA".char_list()
+  square = draw(symbols, edit rng).square
+  puzzle = make_puzzle(square, edit rng, :any)
+  expect puzzle.is_known_minimal and puzzle.solution == square
+  expect solve(symbols, puzzle.clues) is :one(only)
+    and only.square == square
+    and only.is_easy == puzzle.is_easy
+  for row in 0..9 {
+    for column in 0..9 {
+      var fewer = copy puzzle.clues
+      if fewer[row][column].take() is not none { expect solve(symbols, fewer) is :several(_, _) }
+    }
+  }
+}
+
+test "with no guesses, a puzzle of order 9 is only known to be minimal at level easy" (seed: Int) {
+  var rng = random.new(seed)
+  square = draw(letters(9), edit rng).square
+  level = each(Level.all)
+  puzzle = make_puzzle(square, edit rng, level, max_guesses: 0)
+  expect puzzle.is_easy and puzzle.is_known_minimal == (level is :easy)
+  expect solve(letters(9), puzzle.clues, 0) is :one(only) and only.square == square
+}
+
+fn clues_for_seed(level: Level, seed: Int) -> List<List<u32?>> {
+  var rng = random.new(seed)
+  make_puzzle(Square.of(numbers(7), plain.cyclic_rows(7)), edit rng, level).clues
+}
+
+test "a seed repeats its puzzle, and another seed gives another" {
+  level = each(Level.all)
+  expect clues_for_seed(level, 1) == clues_for_seed(level, 1)
+  expect clues_for_seed(level, 1) != clues_for_seed(level, 2)
 }

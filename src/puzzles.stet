@@ -1,4 +1,4 @@
-// Solving clues, in terms of the caller's symbols.
+// Solving clues and making puzzles, in terms of the caller's symbols.
 
 part of latin
 
@@ -30,6 +30,39 @@ pub fn solve<T: Key + Copy>(
     :one(grid, is_easy) => :one(OnlySolution { square: Square { symbols, grid }, is_easy })
     :several(a, b) => :several(Square { symbols, grid: a }, Square { symbols, grid: b })
     :undecided => :undecided
+  }
+}
+
+pub type Level = blanking.Level
+
+// Clues that have exactly one solution. They're minimal if no clue that isn't pinned can be blanked
+// without making them not easy, at level easy, or allowing a second solution, at level any.
+pub type Puzzle<T: Key + Copy> {
+  pub readonly clues: List<List<T?>>,
+  pub readonly solution: Square<T>,
+  pub readonly is_easy: Bool,
+  pub readonly is_known_minimal: Bool,  // It's false if the limit on guesses left a clue unsettled.
+}
+
+// Blanks cells of a square, in a random order, for as long as the level allows. Pinned cells always
+// stay as clues. Level easy makes no guesses.
+pub fn make_puzzle<T: Key + Copy>(
+  square: Square<T>,
+  edit rng: Rng,
+  level: Level,
+  pins: [Cell] = [],
+  max_guesses: GuessLimit = default_max_guesses,
+) -> Puzzle<T> fails Refusal {
+  for pin in pins {
+    if pin.row >= square.order() or pin.column >= square.order() { fail :pin_outside(pin) }
+  }
+
+  blanked = blanking.make_clues(square.grid, level, pins, max_guesses, edit rng)
+  Puzzle {
+    clues: blanked.clues.map(row => row.map(cell => cell.map(number => square.symbols[number]))),
+    solution: square,
+    is_easy: blanked.is_easy,
+    is_known_minimal: blanked.is_known_minimal,
   }
 }
 

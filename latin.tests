@@ -495,3 +495,10 @@ test "a seed repeats its puzzle, and another seed gives another" {
   expect clues_for_seed(level, 1) == clues_for_seed(level, 1)
   expect clues_for_seed(level, 1) != clues_for_seed(level, 2)
 }
+
+// Choosing where to guess by the fewest ways alone, this one took over 100,000 guesses.
+test "an awkward puzzle of order 12 is known to be minimal, with guesses to spare" {
+  var rng = random.new(127)
+  square = Square.of(numbers(12), plain.cyclic_rows(12))
+  expect make_puzzle(square, edit rng, :any, max_guesses: 2000).is_known_minimal
+}

@@ -73,7 +73,7 @@ fn blank_while_unique(
   turns: [Cell],
   max_guesses: GuessLimit,
 ) -> Bool {
-  var search = Search.new(max_guesses)
+  var search = Search.new(board.order(), max_guesses)
   for cell in turns {
     if board.cells[cell.row][cell.column] is none { continue }
 

@@ -22,7 +22,7 @@ pub fn solve(take clues: List<List<u32?>>, max_guesses: GuessLimit) -> Verdict {
     :stuck => {}
   }
 
-  var search = Search.new(max_guesses)
+  var search = Search.new(board.order(), max_guesses)
   var untried = board.ways(search.choose_need(board))
   first = match search.find(edit board, edit untried, none) {
     :found(grid) => grid
@@ -38,11 +38,17 @@ pub fn solve(take clues: List<List<u32?>>, max_guesses: GuessLimit) -> Verdict {
 }
 
 // What all the searching in one call shares.
-pub type Search { guesses_left: GuessLimit }
+pub type Search {
+  guesses_left: GuessLimit,
+  weights: [List<List<F64>>; 3],  // For each need, one more than the times it has been a dead end.
+}
 
 pub type Finding = found(Grid) | no_more | out_of_guesses
 
-pub fn Search.new(max_guesses: GuessLimit) -> Search { Search { guesses_left: max_guesses } }
+pub fn Search.new(order: Size, max_guesses: GuessLimit) -> Search {
+  ones = List.filled(order, List.filled(order, 1.0))
+  Search { guesses_left: max_guesses, weights: [ones, ones, ones] }
+}
 
 // Tries guesses, from the end of the list, until one leads to a solution other than `known`. The
 // guess at position i belongs with the cells whose depth is at most i + 1.
@@ -64,23 +70,28 @@ pub fn Search.find(
         if known != grid { return :found(grid) }
       }
       :stuck => untried.append(board.ways(@choose_need(board)))
-      :dead_end(_) => {}
+      :dead_end(need) => @weights[Int(need.kind)][need.x][need.y] += 1.0
     }
   }
 
   if untried.is_empty() { :no_more } else { :out_of_guesses }
 }
 
-// Returns the open need that has the fewest ways.
+// Returns the open need with the fewest ways for its weight. Any open need would give right
+// answers, but going where the dead ends have been finds a bad guess out sooner. This is dom/wdeg,
+// from Boussemart and others, "Boosting systematic search by weighting constraints" (2004).
 fn Search.choose_need(self, board: Board) -> Need {
-  var best: Need? = none, fewest = u32.max_value()
+  var best: Need? = none, best_score = 0.0
   for kind in Kind.all {
     tally = board.needs.tally(kind)
     for x in 0..board.order() {
       for y in 0..board.order() {
-        if tally.is_open[x][y] and (best is none or tally.ways[x][y] < fewest) {
+        if not tally.is_open[x][y] { continue }
+
+        score = F64(tally.ways[x][y]) / @weights[Int(kind)][x][y]
+        if best is none or score < best_score {
           best = Need { kind, x, y }
-          fewest = tally.ways[x][y]
+          best_score = score
         }
       }
     }

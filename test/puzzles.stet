@@ -1,0 +1,45 @@
+// Makes and solves puzzles at their real sizes, as another program would.
+import latin { Level, Puzzle }
+import random
+
+fn check(holds: Bool, what: Str) {
+  if not holds { panic("expected {what}") }
+}
+
+fn numbers(order: Size) -> List<Int> { List.filled_by(order, i => i) }
+
+// Makes a puzzle with the default limit, and checks that solving it gives its square back.
+fn made_and_solved(order: Size, level: Level, seed: Int, time_limit: Duration) -> Puzzle<Int> {
+  var rng = random.new(seed)
+  square = latin.draw(numbers(order), edit rng).square
+  start = Clock.monotonic()
+  puzzle = latin.make_puzzle(square, edit rng, level)
+  verdict = latin.solve(square.symbols, puzzle.clues)
+  check(Clock.monotonic() - start < time_limit, "order {order} to take under {time_limit}")
+  check(
+    verdict is :one(only)
+      and only.square.rows() == square.rows()
+      and only.is_easy == puzzle.is_easy,
+    "the puzzle of order {order} from seed {seed} to have its one solution",
+  )
+  puzzle
+}
+
+fn main() {
+  for order in 0..=12 {
+    for seed in 0..50 {
+      check(made_and_solved(order, :any, seed, 1s).is_known_minimal, "order {order} to be minimal")
+    }
+  }
+
+  check(made_and_solved(30, :easy, 1, 10s).is_known_minimal, "level easy to be minimal")
+  hard = made_and_solved(30, :any, 1, 10s)
+  check(not hard.is_known_minimal, "order 30 to use up the limit")
+
+  // Nothing depends on the symbols fitting in one machine word.
+  check(made_and_solved(65, :easy, 1, 120s).is_easy, "order 65 to be easy")
+  for order in [30, 65] {
+    blanks = List.filled(order, List<Int?>.filled(order, none))
+    check(latin.solve(numbers(order), blanks) is :several(_, _), "a blank grid to have several")
+  }
+}

@@ -1,6 +1,14 @@
 // A partly filled square, on which symbols can be tried and taken back.
+
+part proofs/board
+
+import ./clues {
+  are_clues, column_has, comes_before, fits, follows_from, has_forced, has_no_solution, holds,
+  is_forced, is_full, is_solution, is_square, keeps, row_has, with_cell, forced_fill_follows,
+  lines_have_every_symbol,
+}
 import ./grid { Grid }
-import ./needs { Entry, Kind, Need, Needs }
+import ./needs { Entry, Kind, Need, Needs, Tally, count_ways, is_set }
 
 // Each filled cell has a depth, which says when it's taken back. A clue's is 0.
 pub type Board {
@@ -8,6 +16,7 @@ pub type Board {
   pub readonly depths: List<List<Size>>,
   pub readonly needs: Needs,
 }
+  claim are_clues(@cells) and is_square(@depths, @cells.size) and @needs.are_those_of(@cells)
 
 // Where filling the forced blanks ends.
 pub type Outcome =
@@ -16,6 +25,9 @@ pub type Outcome =
   | dead_end(Need)  // There's no way to meet this need.
 
 pub fn Board.new(take clues: List<List<u32?>>) -> Board {
+  proved require are_clues(clues)
+  claim result.cells == old clues and result.is_no_deeper_than(0)
+
   order = clues.size
   needs = Needs.of(clues)
   Board { cells: clues, depths: List.filled(order, List<Size>.filled(order, 0)), needs }
@@ -24,12 +36,22 @@ pub fn Board.new(take clues: List<List<u32?>>) -> Board {
 pub fn Board.order(self) -> Size { @cells.size }
 
 pub fn Board.fill(edit self, entry: Entry, depth: Size) {
+  proved require @allows(entry)
+  claim @cells == with_cell(old @cells, entry.row, entry.column, some(u32(entry.symbol)))
+  claim @depths == with_cell(old @depths, entry.row, entry.column, depth)
+
   @cells[entry.row][entry.column] = u32(entry.symbol)
   @depths[entry.row][entry.column] = depth
   @needs.flip_all(entry)
 }
 
 pub fn Board.blank(edit self, row: Size, column: Size) {
+  proved require row < @order() and column < @order()
+  claim @cells == with_cell(old @cells, row, column, none)
+  claim every r in 0..@order(), c in 0..@order() {
+    (r == row and c == column) or @depths[r][c] == (old @depths)[r][c]
+  }
+
   symbol = @cells[row][column] else return
   @cells[row][column] = none
   @depths[row][column] = 0
@@ -38,8 +60,14 @@ pub fn Board.blank(edit self, row: Size, column: Size) {
 
 // Blanks every cell that's deeper than this.
 pub fn Board.rewind(edit self, depth: Size) {
+  claim @is_rewound(old self, depth, @order(), 0)
+
   for row in 0..@order() {
+    invariant @is_rewound(old self, depth, row, 0)
+
     for column in 0..@order() {
+      invariant @is_rewound(old self, depth, row, column)
+
       if @depths[row][column] > depth { @blank(row, column) }
     }
   }
@@ -47,23 +75,33 @@ pub fn Board.rewind(edit self, depth: Size) {
 
 // Fills forced blanks, over and over.
 pub fn Board.fill_forced(edit self, depth: Size) -> Outcome {
-  // Each pass but the last fills a blank.
-  for _ in 0..=u64(@order()) * u64(@order()) {
-    var has_filled = false
-    for kind in Kind.all {
-      for x in 0..@order() {
-        for y in 0..@order() {
-          tally = @needs.tally(kind)
-          if not tally.is_open[x][y] or tally.ways[x][y] > 1 { continue }
+  claim @adds_to(old self, depth) and follows_from(@cells, old @cells)
+  claim if result is :finished { is_full(@cells) }
+  claim if result is :stuck { not is_full(@cells) and not has_forced(@cells) }
+  claim if result is :dead_end(need) { need.is_within(@order()) and has_no_solution(@cells) }
 
-          need = Need { kind, x, y }
-          @fill(@first_way(need) else return :dead_end(need), depth)
-          has_filled = true
-        }
+  // Each pass but the last fills a blank.
+  proof blanks_are_bounded(@cells)
+  for passes in 0..u64(@order()) * u64(@order()) + 1 {
+    invariant @adds_to(old self, depth) and follows_from(@cells, old @cells)
+    invariant count_blanks(@cells) + passes <= count_blanks(old @cells)
+
+    var has_filled = false
+    for done, kind in Kind.all {
+      invariant @adds_to(old self, depth) and follows_from(@cells, old @cells)
+      invariant count_blanks(@cells) + passes + Int(has_filled) <= count_blanks(old @cells)
+      invariant has_filled
+        or every i in 0..done { leave_choices(@needs.tally(Kind.all[i]), @order(), 0) }
+
+      match @sweep(kind, depth) {
+        :filled => has_filled = true
+        :none_forced => {}
+        :dead_end(need) => return :dead_end(need)
       }
     }
 
     if not has_filled {
+      proof choices_force_nothing(self)
       return if @has_blank() { :stuck } else { :finished }
     }
   }
@@ -71,27 +109,154 @@ pub fn Board.fill_forced(edit self, depth: Size) -> Outcome {
   never
 }
 
+type Sweep = filled | none_forced | dead_end(Need)
+
+// Goes once through the needs of one kind, and meets each that has only one way.
+fn Board.sweep(edit self, kind: Kind, depth: Size) -> Sweep {
+  claim @adds_to(old self, depth) and follows_from(@cells, old @cells)
+  claim count_blanks(@cells) + Int(result is :filled) <= count_blanks(old @cells)
+  claim if result is :none_forced {
+    identical(self, old self) and leave_choices(@needs.tally(kind), @order(), 0)
+  }
+
+  claim if result is :dead_end(need) { need.is_within(@order()) and has_no_solution(@cells) }
+
+  var has_filled = false
+  for x in 0..@order() {
+    invariant @adds_to(old self, depth) and follows_from(@cells, old @cells)
+    invariant count_blanks(@cells) + Int(has_filled) <= count_blanks(old @cells)
+    invariant has_filled or (identical(self, old self) and leave_choices(@needs.tally(kind), x, 0))
+
+    for y in 0..@order() {
+      invariant @adds_to(old self, depth) and follows_from(@cells, old @cells)
+      invariant count_blanks(@cells) + Int(has_filled) <= count_blanks(old @cells)
+      invariant has_filled
+        or (identical(self, old self) and leave_choices(@needs.tally(kind), x, y))
+
+      tally = @needs.tally(kind)
+      if not tally.is_open[x][y] or tally.ways[x][y] > 1 { continue }
+
+      need = Need { kind, x, y }
+      if not @meet(need, depth) { return :dead_end(need) }
+      has_filled = true
+    }
+  }
+
+  if has_filled { :filled } else { :none_forced }
+}
+
+// Fills in a need's only way, or returns false if it has none.
+fn Board.meet(edit self, need: Need, depth: Size) -> Bool {
+  proved require @is_open(need) and @needs.tally(need.kind).ways[need.x][need.y] <= 1
+  claim @adds_to(old self, depth) and follows_from(@cells, old @cells)
+  claim count_blanks(@cells) == count_blanks(old @cells) - Int(result)
+  claim result or has_no_solution(@cells)
+
+  for z in 0..@order() {
+    invariant identical(self, old self) and every i in 0..z { not @allows(need.way(i)) }
+
+    entry = need.way(z)
+    if @needs.fits(entry) {
+      proof only_way_is_forced(self, need, z)
+      @fill(entry, depth)
+      proof forced_fill_follows(old @cells, @cells, entry.row, entry.column, entry.symbol)
+      proof fill_leaves_fewer_blanks(old @cells, @cells, entry)
+      return true
+    }
+  }
+
+  proof solutions_take_a_way(self, need)
+  false
+}
+
 // The entries that fit, of those that would meet this need.
 pub fn Board.ways(self, need: Need) -> List<Entry> {
+  proved require need.is_within(@order())
+  claim every way in result { @allows(way) }
+  claim if @is_open(need) {
+    every rows: List<List<u32>> {
+      if is_solution(rows, @cells) {
+        any way in result { way.is_in(rows) and way.meets(need) }
+      }
+    }
+  }
+
   var ways = List<Entry>()
   for z in 0..@order() {
+    invariant every way in ways { @allows(way) }
+    invariant every i in 0..z {
+      if @allows(need.way(i)) { ways.has(need.way(i)) }
+    }
+
     if @needs.fits(need.way(z)) { ways.push(need.way(z)) }
   }
 
+  proof solutions_take_a_way(self, need)
   ways
 }
 
 // The square on a board that's finished.
 pub fn Board.grid(self) -> Grid {
-  Grid.new(@cells.map(row => row.map(cell => cell else never)))
-}
-
-fn Board.first_way(self, need: Need) -> Entry? {
-  for z in 0..@order() {
-    if @needs.fits(need.way(z)) { return need.way(z) }
+  proved require is_full(@cells)
+  claim is_solution(result.rows, @cells)
+  claim every rows: List<List<u32>> {
+    if is_solution(rows, @cells) { rows == result.rows }
   }
 
-  none
+  order = @order()
+  Grid.new(
+    List.filled_by(order, row => List.filled_by(order, column => @cells[row][column] else never))
+  )
 }
 
-fn Board.has_blank(self) -> Bool { @cells.any(row => row.any(cell => cell is none)) }
+fn Board.has_blank(self) -> Bool {
+  claim result == not is_full(@cells)
+
+  @cells.any(row => row.any(cell => cell is none))
+}
+
+// The claims above are written in terms of these definitions, which are never compiled.
+
+pub spec fn Board.allows(self, entry: Entry) -> Bool {
+  entry.is_within(@order()) and fits(@cells, entry.row, entry.column, entry.symbol)
+}
+
+pub spec fn Board.is_open(self, need: Need) -> Bool {
+  need.is_within(@order()) and @needs.tally(need.kind).is_open[need.x][need.y]
+}
+
+pub spec fn Board.is_no_deeper_than(self, depth: Int) -> Bool {
+  every row in 0..@order(), column in 0..@order() {
+    @cells[row][column] is none or @depths[row][column] <= depth
+  }
+}
+
+// Whether this is the earlier board, with none, some or all of its blanks filled at this depth.
+pub spec fn Board.adds_to(self, earlier: Board, depth: Int) -> Bool {
+  @order() == earlier.order() and every row in 0..@order(), column in 0..@order() {
+    if earlier.cells[row][column] is none {
+      @cells[row][column] is none or @depths[row][column] == depth
+    } else {
+      @cells[row][column] == earlier.cells[row][column]
+        and @depths[row][column] == earlier.depths[row][column]
+    }
+  }
+}
+
+// Whether the earlier board's deeper cells have been blanked, as far as this one in reading order.
+pub spec fn Board.is_rewound(
+  self,
+  earlier: Board,
+  depth: Int,
+  end_row: Int,
+  end_column: Int,
+) -> Bool {
+  @order() == earlier.order() and every row in 0..@order(), column in 0..@order() {
+    if comes_before(row, column, end_row, end_column) and earlier.depths[row][column] > depth {
+      @cells[row][column] is none
+    } else {
+      @cells[row][column] == earlier.cells[row][column]
+        and @depths[row][column] == earlier.depths[row][column]
+    }
+  }
+}

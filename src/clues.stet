@@ -1,0 +1,100 @@
+// What the words about puzzles mean, for symbols that are the numbers from 0 up. Claims are written
+// in terms of these definitions, which are never compiled.
+
+part proofs/clues
+
+import ./grid { is_latin, max_order }
+
+pub spec fn is_square<T: Exact>(rows: [List<T>], order: Int) -> Bool {
+  rows.size == order and every row in 0..order { rows[row].size == order }
+}
+
+pub spec fn holds(clues: [List<u32?>], row: Int, column: Int, symbol: Int) -> Bool {
+  clues[row][column] is some(held) and held == symbol
+}
+
+// Whether this is a whole grid of symbols and blanks, with no symbol twice in a row or a column.
+pub spec fn are_clues(clues: [List<u32?>]) -> Bool {
+  order = clues.size
+  order <= max_order and is_square(clues, order) and every row in 0..order, column in 0..order {
+    if clues[row][column] is some(symbol) {
+      symbol < order
+        and (every other in 0..order { other == column or not holds(clues, row, other, symbol) })
+        and every other in 0..order { other == row or not holds(clues, other, column, symbol) }
+    }
+  }
+}
+
+pub spec fn is_full(clues: [List<u32?>]) -> Bool {
+  every row in 0..clues.size, column in 0..clues.size { clues[row][column] is not none }
+}
+
+pub spec fn row_has(clues: [List<u32?>], row: Int, symbol: Int) -> Bool {
+  any column in 0..clues.size { holds(clues, row, column, symbol) }
+}
+
+pub spec fn column_has(clues: [List<u32?>], column: Int, symbol: Int) -> Bool {
+  any row in 0..clues.size { holds(clues, row, column, symbol) }
+}
+
+pub spec fn fits(clues: [List<u32?>], row: Int, column: Int, symbol: Int) -> Bool {
+  clues[row][column] is none
+    and not row_has(clues, row, symbol)
+    and not column_has(clues, column, symbol)
+}
+
+// Whether only this symbol fits the blank, or it fits no other blank in the row, or in the column.
+pub spec fn is_forced(clues: [List<u32?>], row: Int, column: Int, symbol: Int) -> Bool {
+  order = clues.size
+  fits(clues, row, column, symbol)
+    and ((every other in 0..order { other == symbol or not fits(clues, row, column, other) })
+      or (every other in 0..order { other == column or not fits(clues, row, other, symbol) })
+      or (every other in 0..order { other == row or not fits(clues, other, column, symbol) }))
+}
+
+pub spec fn has_forced(clues: [List<u32?>]) -> Bool {
+  any row in 0..clues.size, column in 0..clues.size, symbol in 0..clues.size {
+    is_forced(clues, row, column, symbol)
+  }
+}
+
+// Whether the rows are a Latin square that keeps every clue.
+pub spec fn is_solution(rows: [List<u32>], clues: [List<u32?>]) -> Bool {
+  is_square(clues, rows.size)
+    and is_latin(rows)
+    and every row in 0..rows.size, column in 0..rows.size {
+      if clues[row][column] is some(symbol) { rows[row][column] == symbol }
+    }
+}
+
+pub spec fn has_no_solution(clues: [List<u32?>]) -> Bool {
+  every rows: List<List<u32>> { not is_solution(rows, clues) }
+}
+
+pub spec fn with_cell<T: Exact>(rows: [List<T>], row: Int, column: Int, cell: T) -> [List<T>] {
+  rows.with_item_at(row, rows[row].with_item_at(column, cell))
+}
+
+// Whether `more` is these clues, with none, some or all of their blanks filled.
+pub spec fn keeps(more: [List<u32?>], clues: [List<u32?>]) -> Bool {
+  order = clues.size
+  is_square(more, order) and is_square(clues, order) and every row in 0..order, column in 0..order {
+    if clues[row][column] is not none { more[row][column] == clues[row][column] }
+  }
+}
+
+// Whether these cells lose none of the clues' solutions, and wherever filling the clues' forced
+// blanks can end on the way to one, it has filled them.
+pub spec fn follows_from(cells: [List<u32?>], clues: [List<u32?>]) -> Bool {
+  (every rows: List<List<u32>> {
+    if is_solution(rows, clues) { is_solution(rows, cells) }
+  })
+    and every end: List<List<u32?>>, rows: List<List<u32>> {
+      if keeps(end, clues) and is_solution(rows, end) and not has_forced(end) { keeps(end, cells) }
+    }
+}
+
+// Whether the first cell comes before the second in reading order.
+pub spec fn comes_before(row: Int, column: Int, other_row: Int, other_column: Int) -> Bool {
+  row < other_row or (row == other_row and column < other_column)
+}

@@ -1,0 +1,91 @@
+// Why filling a forced blank loses no solution, and why the order of filling doesn't matter.
+
+part of clues
+
+pub proof fn lines_have_every_symbol(rows: [List<u32>], line: Int, symbol: Int) {
+  require is_latin(rows), 0 <= line < rows.size, 0 <= symbol < rows.size
+  claim any column in 0..rows.size { rows[line][column] == symbol }
+  claim any row in 0..rows.size { rows[row][line] == symbol }
+
+  pigeonhole_in_range(rows[line], number => Int(number), 0, rows.size)
+  pigeonhole_in_range(rows.map(row => row[line]), number => Int(number), 0, rows.size)
+}
+
+proof fn solutions_keep_forced(
+  rows: [List<u32>],
+  clues: [List<u32?>],
+  row: Int,
+  column: Int,
+  symbol: Int,
+) {
+  spec order = clues.size
+
+  require is_solution(rows, clues), 0 <= row < order, 0 <= column < order, 0 <= symbol < order
+  require is_forced(clues, row, column, symbol)
+
+  claim rows[row][column] == symbol
+
+  lines_have_every_symbol(rows, row, symbol)
+  lines_have_every_symbol(rows, column, symbol)
+  prove fits(clues, row, column, rows[row][column])
+  prove every other in 0..order {
+    if rows[row][other] == symbol { fits(clues, row, other, symbol) }
+  }
+
+  prove every other in 0..order {
+    if rows[other][column] == symbol { fits(clues, other, column, symbol) }
+  }
+}
+
+// A forced blank stays forced, for as long as it's blank and there's still a solution.
+proof fn forced_stays_forced(
+  rows: [List<u32>],
+  more: [List<u32?>],
+  clues: [List<u32?>],
+  row: Int,
+  column: Int,
+  symbol: Int,
+) {
+  spec order = clues.size
+
+  require keeps(more, clues), is_solution(rows, more)
+  require 0 <= row < order, 0 <= column < order, 0 <= symbol < order
+  require is_forced(clues, row, column, symbol)
+
+  claim holds(more, row, column, symbol) or is_forced(more, row, column, symbol)
+
+  solutions_keep_forced(rows, clues, row, column, symbol)
+  prove every r in 0..order, c in 0..order, s in 0..order {
+    if fits(more, r, c, s) { fits(clues, r, c, s) }
+  }
+
+  prove more[row][column] is not none or fits(more, row, column, symbol)
+}
+
+pub proof fn forced_fill_follows(
+  clues: [List<u32?>],
+  filled: [List<u32?>],
+  row: Int,
+  column: Int,
+  symbol: Int,
+) {
+  spec order = clues.size
+
+  require are_clues(clues), 0 <= row < order, 0 <= column < order, 0 <= symbol < order
+  require is_forced(clues, row, column, symbol)
+  require filled == with_cell(clues, row, column, some(u32(symbol)))
+
+  claim follows_from(filled, clues)
+
+  prove every rows: List<List<u32>> {
+    if is_solution(rows, clues) { is_solution(rows, filled) }
+  } by {
+    solutions_keep_forced(rows, clues, row, column, symbol)
+  }
+
+  prove every end: List<List<u32?>>, rows: List<List<u32>> {
+    if keeps(end, clues) and is_solution(rows, end) and not has_forced(end) { keeps(end, filled) }
+  } by {
+    forced_stays_forced(rows, end, clues, row, column, symbol)
+  }
+}

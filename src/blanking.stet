@@ -94,10 +94,11 @@ fn find_second_solution(
   solution: Grid,
   cell: Cell,
 ) -> Finding {
+  spec clues = board.cells
   _ = board.fill_forced(1)
   var untried = board.ways(Need { kind: :cell, x: cell.row, y: cell.column })
   untried.retain(guess => guess != entry_at(solution, cell))
-  finding = search.find(edit board, edit untried, solution)
+  finding = search.find(edit board, edit untried, solution, proof_only(clues))
   board.rewind(0)
   finding
 }

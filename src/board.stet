@@ -76,9 +76,7 @@ pub fn Board.rewind(edit self, depth: Size) {
 // Fills forced blanks, over and over.
 pub fn Board.fill_forced(edit self, depth: Size) -> Outcome {
   claim @adds_to(old self, depth) and follows_from(@cells, old @cells)
-  claim if result is :finished { is_full(@cells) }
-  claim if result is :stuck { not is_full(@cells) and not has_forced(@cells) }
-  claim if result is :dead_end(need) { need.is_within(@order()) and has_no_solution(@cells) }
+  claim @is_at(result)
 
   // Each pass but the last fills a blank.
   proof blanks_are_bounded(@cells)
@@ -221,6 +219,14 @@ pub spec fn Board.allows(self, entry: Entry) -> Bool {
   entry.is_within(@order()) and fits(@cells, entry.row, entry.column, entry.symbol)
 }
 
+pub spec fn Board.is_at(self, outcome: Outcome) -> Bool {
+  match outcome {
+    :finished => is_full(@cells)
+    :stuck => not is_full(@cells) and not has_forced(@cells)
+    :dead_end(need) => need.is_within(@order()) and has_no_solution(@cells)
+  }
+}
+
 pub spec fn Board.is_open(self, need: Need) -> Bool {
   need.is_within(@order()) and @needs.tally(need.kind).is_open[need.x][need.y]
 }
@@ -228,6 +234,16 @@ pub spec fn Board.is_open(self, need: Need) -> Bool {
 pub spec fn Board.is_no_deeper_than(self, depth: Int) -> Bool {
   every row in 0..@order(), column in 0..@order() {
     @cells[row][column] is none or @depths[row][column] <= depth
+  }
+}
+
+pub spec fn Board.clue_at(self, row: Int, column: Int) -> u32? {
+  if @depths[row][column] == 0 { @cells[row][column] } else { none }
+}
+
+pub spec fn Board.has_clues(self, clues: [List<u32?>]) -> Bool {
+  is_square(clues, @order()) and every row in 0..@order(), column in 0..@order() {
+    @clue_at(row, column) == clues[row][column]
   }
 }
 

@@ -71,6 +71,23 @@ pub spec fn has_no_solution(clues: [List<u32?>]) -> Bool {
   every rows: List<List<u32>> { not is_solution(rows, clues) }
 }
 
+pub spec fn is_only_solution(solution: [List<u32>], clues: [List<u32?>]) -> Bool {
+  is_solution(solution, clues) and every rows: List<List<u32>> {
+    if is_solution(rows, clues) { rows == solution }
+  }
+}
+
+// Whether filling forced blanks, over and over, finishes this solution. That's to say that
+// whichever of its cells have been added to the clues so far, there's a forced blank unless there's
+// no blank.
+pub spec fn is_easy(clues: [List<u32?>], solution: [List<u32>]) -> Bool {
+  is_solution(solution, clues) and every so_far: List<List<u32?>> {
+    if keeps(so_far, clues) and is_solution(solution, so_far) {
+      has_forced(so_far) or is_full(so_far)
+    }
+  }
+}
+
 pub spec fn with_cell<T: Exact>(rows: [List<T>], row: Int, column: Int, cell: T) -> [List<T>] {
   rows.with_item_at(row, rows[row].with_item_at(column, cell))
 }

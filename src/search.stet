@@ -2,8 +2,12 @@
 //
 // The order of the guesses never depends on how many are left, so a higher limit only carries the
 // same search further.
-import ./board { Board }
-import ./grid { Grid }
+import ./board { Board, Outcome }
+import ./clues {
+  are_clues, comes_before, filling_shows_what_is_easy, has_no_solution, is_easy, is_full,
+  is_only_solution, is_solution, is_square, keeps,
+}
+import ./grid { Grid, is_latin }
 import ./needs { Entry, Kind, Need }
 
 pub type GuessLimit = Int where it >= 0
@@ -15,22 +19,51 @@ pub type Verdict =
   | undecided
 
 pub fn solve(take clues: List<List<u32?>>, max_guesses: GuessLimit) -> Verdict {
+  spec given = old clues
+  proved require are_clues(clues)
+  claim if result is :no_solution { has_no_solution(given) }
+  claim if result is :one(grid, is_called_easy) {
+    is_only_solution(grid.rows, given) and is_called_easy == is_easy(given, grid.rows)
+  }
+
+  claim if result is :several(a, b) {
+    is_solution(a.rows, given) and is_solution(b.rows, given) and a.rows != b.rows
+  }
+
+  // Whatever the limit is, easy clues are solved.
+  claim every rows: List<List<u32>> {
+    if is_easy(given, rows) { result is :one(_, true) }
+  }
+
   var board = Board.new(clues)
-  match board.fill_forced(1) {
+  outcome = board.fill_forced(1)
+  prove keeps(board.cells, given) and board.has_clues(given)
+  prove every rows: List<List<u32>> {
+    if is_solution(rows, given) { is_easy(given, rows) == (outcome is :finished) }
+  } by {
+    filling_shows_what_is_easy(given, board.cells, rows)
+  }
+
+  match outcome {
     :finished => return :one(board.grid(), true)
     :dead_end(_) => return :no_solution
     :stuck => {}
   }
 
   var search = Search.new(board.order(), max_guesses)
-  var untried = board.ways(search.choose_need(board))
-  first = match search.find(edit board, edit untried, none) {
+  var untried = List<Entry>()
+  search.branch(board, edit untried)
+  prove every rows: List<List<u32>> {
+    if is_solution(rows, given) { is_ahead(rows, board, untried) }
+  }
+
+  first = match search.find(edit board, edit untried, none, proof_only(given)) {
     :found(grid) => grid
     :no_more => return :no_solution
     :out_of_guesses => return :undecided
   }
 
-  match search.find(edit board, edit untried, first) {
+  match search.find(edit board, edit untried, first, proof_only(given)) {
     :found(second) => :several(first, second)
     :no_more => :one(first, false)
     :out_of_guesses => :undecided
@@ -46,6 +79,8 @@ pub type Search {
 pub type Finding = found(Grid) | no_more | out_of_guesses
 
 pub fn Search.new(order: Size, max_guesses: GuessLimit) -> Search {
+  claim result.has_order(order)
+
   ones = List.filled(order, List.filled(order, 1.0))
   Search { guesses_left: max_guesses, weights: [ones, ones, ones] }
 }
@@ -57,19 +92,43 @@ pub fn Search.find(
   edit board: Board,
   edit untried: List<Entry>,
   known: Grid?,
+  clues: ProofOnly<List<List<u32?>>>,
 ) -> Finding {
+  proved require @has_order(board.order()) and board.has_clues(clues) and all_fit(untried, board)
+  claim @has_order(board.order()) and board.has_clues(clues) and all_fit(untried, board)
+  claim if result is :found(grid) {
+    is_solution(grid.rows, clues) and not is_known(grid.rows, known)
+  }
+
+  claim if result is :no_more { untried.is_empty() }
+  claim if result is :out_of_guesses { @guesses_left == 0 }
+
+  // No solution is passed over.
+  claim every rows: List<List<u32>> {
+    if is_ahead(rows, old board, old untried) {
+      is_ahead(rows, board, untried)
+        or is_known(rows, known)
+        or (result is :found(grid) and grid.rows == rows)
+    }
+  }
+
   while @guesses_left > 0 {
-    depth = untried.size
-    guess = untried.pop() else break
+    invariant @has_order(board.order()) and board.has_clues(clues) and all_fit(untried, board)
+    invariant every rows: List<List<u32>> {
+      if is_ahead(rows, old board, old untried) {
+        is_ahead(rows, board, untried) or is_known(rows, known)
+      }
+    }
+
+    if untried.is_empty() { break }
+
     @guesses_left -= 1
-    board.rewind(depth)
-    board.fill(guess, depth)
-    match board.fill_forced(depth) {
+    match try_last(edit board, edit untried, clues) {
       :finished => {
         grid = board.grid()
         if known != grid { return :found(grid) }
       }
-      :stuck => untried.append(board.ways(@choose_need(board)))
+      :stuck => @branch(board, edit untried)
       :dead_end(need) => @weights[Int(need.kind)][need.x][need.y] += 1.0
     }
   }
@@ -77,15 +136,86 @@ pub fn Search.find(
   if untried.is_empty() { :no_more } else { :out_of_guesses }
 }
 
+// Takes the board back to where the last guess belongs, makes it, and fills what it forces.
+fn try_last(
+  edit board: Board,
+  edit untried: List<Entry>,
+  clues: ProofOnly<List<List<u32?>>>,
+) -> Outcome {
+  proved require not untried.is_empty() and board.has_clues(clues) and all_fit(untried, board)
+  claim board.has_clues(clues)
+    and all_fit(untried, board)
+    and board.is_no_deeper_than(untried.size + 1)
+  claim board.is_at(result)
+  claim every rows: List<List<u32>> {
+    if is_ahead(rows, old board, old untried) {
+      is_ahead(rows, board, untried) or is_solution(rows, board.cells)
+    }
+  }
+
+  depth = untried.size
+  guess = untried.pop() else never
+  board.rewind(depth)
+  prove board.allows(guess)
+  board.fill(guess, depth)
+  spec guessed = board
+  prove every rows: List<List<u32>> {
+    if is_ahead(rows, old board, old untried) {
+      is_ahead(rows, board, untried) or is_solution(rows, board.cells)
+    }
+  }
+
+  outcome = board.fill_forced(depth)
+  prove every rows: List<List<u32>> {
+    if is_ahead(rows, guessed, untried) { is_ahead(rows, board, untried) }
+  }
+
+  outcome
+}
+
+// Adds a guess for each way to meet one of the board's needs.
+fn Search.branch(self, board: Board, edit untried: List<Entry>) {
+  proved require @has_order(board.order()) and not is_full(board.cells)
+  proved require all_fit(untried, board) and board.is_no_deeper_than(untried.size + 1)
+  claim all_fit(untried, board)
+  claim every rows: List<List<u32>> {
+    if is_ahead(rows, board, old untried) or is_solution(rows, board.cells) {
+      is_ahead(rows, board, untried)
+    }
+  }
+
+  ways = board.ways(@choose_need(board))
+  untried.extend(ways)
+  prove every i in 0..ways.size { untried[old untried.size + i] == ways[i] }
+  prove every i in 0..old untried.size { untried[i] == (old untried)[i] }
+}
+
 // Returns the open need with the fewest ways for its weight. Any open need would give right
 // answers, but going where the dead ends have been finds a bad guess out sooner. This is dom/wdeg,
 // from Boussemart and others, "Boosting systematic search by weighting constraints" (2004).
 fn Search.choose_need(self, board: Board) -> Need {
+  proved require @has_order(board.order()) and not is_full(board.cells)
+  claim board.is_open(result)
+
   var best: Need? = none, best_score = 0.0
-  for kind in Kind.all {
+  for done, kind in Kind.all {
+    invariant if best is some(need) { board.is_open(need) } else { done == 0 }
+
     tally = board.needs.tally(kind)
     for x in 0..board.order() {
+      invariant if best is some(need) {
+        board.is_open(need)
+      } else {
+        is_full_before(board.cells, x, 0)
+      }
+
       for y in 0..board.order() {
+        invariant if best is some(need) {
+          board.is_open(need)
+        } else {
+          is_full_before(board.cells, x, y)
+        }
+
         if not tally.is_open[x][y] { continue }
 
         score = F64(tally.ways[x][y]) / @weights[Int(kind)][x][y]
@@ -98,4 +228,48 @@ fn Search.choose_need(self, board: Board) -> Need {
   }
 
   best else never
+}
+
+// The claims above are written in terms of these definitions, which are never compiled.
+
+pub spec fn Search.has_order(self, order: Int) -> Bool {
+  every kind in 0..3 { is_square(@weights[kind], order) }
+}
+
+pub spec fn is_known(rows: [List<u32>], known: Grid?) -> Bool {
+  known is some(grid) and grid.rows == rows
+}
+
+// Whether each guess fits the cells that it belongs with.
+pub spec fn all_fit(untried: [Entry], board: Board) -> Bool {
+  every i in 0..untried.size { fits_to_depth(untried[i], board, i + 1) }
+}
+
+pub spec fn fits_to_depth(guess: Entry, board: Board, depth: Int) -> Bool {
+  guess.is_within(board.order()) and every row in 0..board.order(), column in 0..board.order() {
+    if board.cells[row][column] is some(symbol) and board.depths[row][column] <= depth {
+      Int(row == guess.row) + Int(column == guess.column) + Int(symbol == guess.symbol) < 2
+    }
+  }
+}
+
+// Whether these rows are a Latin square that one of the guesses would lead to.
+pub spec fn is_ahead(rows: [List<u32>], board: Board, untried: [Entry]) -> Bool {
+  rows.size == board.order() and is_latin(rows) and any i in 0..untried.size {
+    untried[i].is_in(rows) and agrees_to_depth(rows, board, i + 1)
+  }
+}
+
+pub spec fn agrees_to_depth(rows: [List<u32>], board: Board, depth: Int) -> Bool {
+  every row in 0..board.order(), column in 0..board.order() {
+    if board.cells[row][column] is some(symbol) and board.depths[row][column] <= depth {
+      rows[row][column] == symbol
+    }
+  }
+}
+
+spec fn is_full_before(cells: [List<u32?>], end_row: Int, end_column: Int) -> Bool {
+  every row in 0..cells.size, column in 0..cells.size {
+    if comes_before(row, column, end_row, end_column) { cells[row][column] is not none }
+  }
 }

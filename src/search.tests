@@ -1,19 +1,19 @@
 import random
 import ./completion
 import ./plain { is_latin_square, numbers }
-import ./plain_puzzles { Clues, clues_of, is_easy, keeps, scattered_clues, solutions, some_of }
+import ./plain_puzzles { Clues, clues_of, scattered_clues, solutions, some_of }
 
 fn expect_right_verdict(clues: Clues) {
   expected = solutions(clues)
   match solve(clues, 100_000) {
     :no_solution => { expect expected.is_empty() }
     :one(grid, is_called_easy) => {
-      expect expected == [grid.rows] and is_called_easy == is_easy(clues)
+      expect expected == [grid.rows] and is_called_easy == plain_puzzles.is_easy(clues)
     }
     :several(first, second) => {
       expect expected.size == 2 and first.rows != second.rows
       for rows in [first.rows, second.rows] {
-        expect is_latin_square(numbers(clues.size), rows) and keeps(rows, clues)
+        expect is_latin_square(numbers(clues.size), rows) and plain_puzzles.keeps(rows, clues)
       }
     }
     :undecided => panic("small clues were undecided")

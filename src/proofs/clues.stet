@@ -89,3 +89,18 @@ pub proof fn forced_fill_follows(
     forced_stays_forced(rows, end, clues, row, column, symbol)
   }
 }
+
+pub proof fn filling_shows_what_is_easy(
+  clues: [List<u32?>],
+  end: List<List<u32?>>,
+  solution: List<List<u32>>,
+) {
+  require keeps(end, clues), follows_from(end, clues), is_solution(solution, clues)
+  claim if is_full(end) {
+    is_easy(clues, solution) and is_only_solution(solution, clues)
+  }
+
+  claim if not is_full(end) and not has_forced(end) { not is_easy(clues, solution) }
+
+  prove is_solution(solution, end)
+}

@@ -2,12 +2,19 @@
 //
 // One turn for each cell is enough. If a clue can't be spared now, it can't be once others have
 // gone.
+
+part proofs/blanking
+
 import random { Rng }
 import ./board { Board }
 import ./clashes { Cell }
+import ./clues {
+  comes_before, filling_shows_what_is_easy, is_easy, is_full, is_only_solution, is_solution,
+  is_square, keeps, with_cell,
+}
 import ./grid { Grid }
 import ./needs { Entry, Need }
-import ./search { Finding, GuessLimit, Search }
+import ./search { Finding, GuessLimit, Search, all_fit, is_ahead }
 
 pub data Blanked { clues: List<List<u32?>>, is_easy: Bool, is_known_minimal: Bool }
 
@@ -24,6 +31,13 @@ pub fn make_clues(
   max_guesses: GuessLimit,
   edit rng: Rng,
 ) -> Blanked {
+  proved require are_within(pins, solution.order())
+  claim is_only_solution(solution.rows, result.clues)
+  claim every pin in pins { result.clues[pin.row][pin.column] is not none }
+  claim result.is_easy == is_easy(result.clues, solution.rows)
+  claim if result.is_known_minimal { is_minimal(level, result.clues, solution.rows, pins) }
+  claim if level is :easy { result.is_easy and result.is_known_minimal }
+
   turns = unpinned_cells(solution.order(), pins, edit rng)
   var board = Board.new(solution.rows.map(row => row.map(symbol => some(symbol))))
   blank_while_easy(edit board, solution, turns)
@@ -32,18 +46,34 @@ pub fn make_clues(
   }
 
   is_known_minimal = blank_while_unique(edit board, solution, turns, max_guesses)
-  is_easy = fills_itself(edit board)
-  Blanked { clues: board.cells, is_easy, is_known_minimal }
+  is_still_easy = fills_itself(edit board, proof_only(solution.rows))
+  Blanked { clues: board.cells, is_easy: is_still_easy, is_known_minimal }
 }
 
 // Returns the cells that aren't pinned, in a random order.
 fn unpinned_cells(order: Size, pins: [Cell], edit rng: Rng) -> List<Cell> {
+  proved require are_within(pins, order)
+  claim are_within(result, order)
+  claim every row in 0..order, column in 0..order {
+    lists(result, row, column) != lists(pins, row, column)
+  }
+
   var is_pinned = List.filled(order, List.filled(order, false))
-  for pin in pins { is_pinned[pin.row][pin.column] = true }
+  for done, pin in pins {
+    invariant is_square(is_pinned, order) and every row in 0..order, column in 0..order {
+      is_pinned[row][column] == lists(pins[..done], row, column)
+    }
+
+    is_pinned[pin.row][pin.column] = true
+  }
 
   var cells = List<Cell>()
   for row in 0..order {
+    invariant are_unpinned_before(cells, pins, order, row, 0)
+
     for column in 0..order {
+      invariant are_unpinned_before(cells, pins, order, row, column)
+
       if not is_pinned[row][column] { cells.push(Cell { row, column }) }
     }
   }
@@ -53,15 +83,37 @@ fn unpinned_cells(order: Size, pins: [Cell], edit rng: Rng) -> List<Cell> {
 }
 
 fn blank_while_easy(edit board: Board, solution: Grid, turns: [Cell]) {
-  for cell in turns {
+  proved require is_puzzle(board, solution) and is_easy(board.cells, solution.rows)
+  proved require are_within(turns, board.order())
+  claim is_puzzle(board, solution) and is_easy(board.cells, solution.rows)
+  claim lost_only(board.cells, old board.cells, turns)
+  claim are_needed(:easy, turns, board.cells, solution.rows)
+
+  for done, cell in turns {
+    invariant is_puzzle(board, solution) and is_easy(board.cells, solution.rows)
+    invariant lost_only(board.cells, old board.cells, turns)
+    invariant are_needed(:easy, turns[..done], board.cells, solution.rows)
+
+    spec before = board.cells
     board.blank(cell.row, cell.column)
-    if not fills_itself(edit board) { board.fill(entry_at(solution, cell), 0) }
+    if not fills_itself(edit board, proof_only(solution.rows)) {
+      board.fill(entry_at(solution, cell), 0)
+      prove board.cells == before
+    }
+
+    proof needed_clues_stay_needed(:easy, turns[..done], before, board.cells, solution.rows)
   }
 }
 
 // Whether the clues are easy. It leaves the board as it was.
-fn fills_itself(edit board: Board) -> Bool {
+fn fills_itself(edit board: Board, solution: ProofOnly<List<List<u32>>>) -> Bool {
+  proved require board.is_no_deeper_than(0) and is_solution(solution, board.cells)
+  claim board.is_no_deeper_than(0) and board.cells == old board.cells
+  claim result == is_easy(board.cells, solution)
+  claim if result { is_only_solution(solution, board.cells) }
+
   outcome = board.fill_forced(1)
+  proof filling_shows_what_is_easy(old board.cells, board.cells, solution)
   board.rewind(0)
   outcome is :finished
 }
@@ -73,14 +125,28 @@ fn blank_while_unique(
   turns: [Cell],
   max_guesses: GuessLimit,
 ) -> Bool {
+  proved require is_puzzle(board, solution) and are_within(turns, board.order())
+  claim is_puzzle(board, solution) and lost_only(board.cells, old board.cells, turns)
+  claim if result { are_needed(:any, turns, board.cells, solution.rows) }
+
   var search = Search.new(board.order(), max_guesses)
-  for cell in turns {
+  for done, cell in turns {
+    invariant is_puzzle(board, solution) and lost_only(board.cells, old board.cells, turns)
+    invariant are_needed(:any, turns[..done], board.cells, solution.rows)
+    invariant search.has_order(board.order())
+
     if board.cells[cell.row][cell.column] is none { continue }
 
+    spec before = board.cells
     board.blank(cell.row, cell.column)
     finding = find_second_solution(edit board, edit search, solution, cell)
-    if finding is not :no_more { board.fill(entry_at(solution, cell), 0) }
+    if finding is not :no_more {
+      board.fill(entry_at(solution, cell), 0)
+      prove board.cells == before
+    }
+
     if finding is :out_of_guesses { return false }
+    proof needed_clues_stay_needed(:any, turns[..done], before, board.cells, solution.rows)
   }
 
   true
@@ -94,15 +160,68 @@ fn find_second_solution(
   solution: Grid,
   cell: Cell,
 ) -> Finding {
+  proved require board.is_no_deeper_than(0) and is_solution(solution.rows, board.cells)
+  proved require search.has_order(board.order())
+    and cell.row < board.order()
+    and cell.column < board.order()
+  proved require every rows: List<List<u32>> {
+    if is_solution(rows, board.cells)
+        and rows[cell.row][cell.column] == solution.rows[cell.row][cell.column] {
+      rows == solution.rows
+    }
+  }
+
+  claim board.is_no_deeper_than(0) and board.cells == old board.cells
+  claim search.has_order(board.order())
+  claim if result is :found(_) { not is_only_solution(solution.rows, board.cells) }
+  claim if result is :no_more { is_only_solution(solution.rows, board.cells) }
+
   spec clues = board.cells
   _ = board.fill_forced(1)
   var untried = board.ways(Need { kind: :cell, x: cell.row, y: cell.column })
   untried.retain(guess => guess != entry_at(solution, cell))
+  prove every rows: List<List<u32>> {
+    if is_solution(rows, clues) { rows == solution.rows or is_ahead(rows, board, untried) }
+  }
+
   finding = search.find(edit board, edit untried, solution, proof_only(clues))
   board.rewind(0)
   finding
 }
 
 fn entry_at(solution: Grid, cell: Cell) -> Entry {
+  proved require cell.row < solution.order() and cell.column < solution.order()
+
   Entry { row: cell.row, column: cell.column, symbol: solution.rows[cell.row][cell.column] }
+}
+
+// The claims above are written in terms of these definitions, which are never compiled.
+
+// Whether each clue that isn't pinned is needed.
+pub spec fn is_minimal(
+  level: Level,
+  clues: [List<u32?>],
+  solution: [List<u32>],
+  pins: [Cell],
+) -> Bool {
+  every row in 0..clues.size, column in 0..clues.size {
+    if clues[row][column] is not none and not lists(pins, row, column) {
+      not suits(level, with_cell(clues, row, column, none), solution)
+    }
+  }
+}
+
+pub spec fn suits(level: Level, clues: [List<u32?>], solution: [List<u32>]) -> Bool {
+  match level {
+    :easy => is_easy(clues, solution)
+    :any => is_only_solution(solution, clues)
+  }
+}
+
+pub spec fn lists(cells: [Cell], row: Int, column: Int) -> Bool {
+  any cell in cells { cell.row == row and cell.column == column }
+}
+
+pub spec fn are_within(cells: [Cell], order: Int) -> Bool {
+  every cell in cells { cell.row < order and cell.column < order }
 }

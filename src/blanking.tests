@@ -1,6 +1,6 @@
 import random
 import ./completion
-import ./plain_puzzles { Clues, solutions, with_cell }
+import ./plain_puzzles { Clues, solutions }
 
 fn random_pins(order: Size, edit rng: Rng) -> List<Cell> {
   var pins = List<Cell>()
@@ -17,7 +17,7 @@ fn with_one_fewer(clues: Clues, pins: [Cell]) -> List<Clues> {
   for row in 0..clues.size {
     for column in 0..clues.size {
       if clues[row][column] is not none and not pins.has(Cell { row, column }) {
-        fewer.push(with_cell(clues, row, column, none))
+        fewer.push(plain_puzzles.with_cell(clues, row, column, none))
       }
     }
   }

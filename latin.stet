@@ -10,11 +10,12 @@ pub module
 
 must not panic
 
-part src/puzzles, src/proofs/latin
+part src/puzzles, src/proofs/latin, src/proofs/puzzles
 
 import random { Rng }
 import ./src/blanking
-import ./src/clashes { are_the_clashes, clashes_at, clashing_cells }
+import ./src/clashes { are_in_reading_order, are_the_clashes, clashes_at, clashing_cells }
+import ./src/clues as definitions
 import ./src/completion
 import ./src/grid { Grid, has_full_rows, is_latin, is_rectangle, max_order }
 import ./src/search

@@ -9,8 +9,8 @@ import random { Rng }
 import ./board { Board }
 import ./clashes { Cell }
 import ./clues {
-  comes_before, filling_shows_what_is_easy, is_easy, is_full, is_only_solution, is_solution,
-  is_square, keeps, with_cell,
+  are_clues, comes_before, filling_shows_what_is_easy, is_easy, is_full, is_only_solution,
+  is_solution, is_square, keeps, with_cell,
 }
 import ./grid { Grid }
 import ./needs { Entry, Need }
@@ -32,7 +32,7 @@ pub fn make_clues(
   edit rng: Rng,
 ) -> Blanked {
   proved require are_within(pins, solution.order())
-  claim is_only_solution(solution.rows, result.clues)
+  claim are_clues(result.clues) and is_only_solution(solution.rows, result.clues)
   claim every pin in pins { result.clues[pin.row][pin.column] is not none }
   claim result.is_easy == is_easy(result.clues, solution.rows)
   claim if result.is_known_minimal { is_minimal(level, result.clues, solution.rows, pins) }
@@ -179,9 +179,15 @@ fn find_second_solution(
   spec clues = board.cells
   _ = board.fill_forced(1)
   var untried = board.ways(Need { kind: :cell, x: cell.row, y: cell.column })
-  untried.retain(guess => guess != entry_at(solution, cell))
+  spec ways = untried
+  original = entry_at(solution, cell)
+  untried.retain(guess => guess != original)
   prove every rows: List<List<u32>> {
-    if is_solution(rows, clues) { rows == solution.rows or is_ahead(rows, board, untried) }
+    if is_solution(rows, clues) and rows != solution.rows { is_ahead(rows, board, untried) }
+  } by {
+    prove is_solution(rows, board.cells) and not original.is_in(rows)
+    prove any way in ways { way.is_in(rows) }
+    prove any guess in untried { guess.is_in(rows) }
   }
 
   finding = search.find(edit board, edit untried, solution, proof_only(clues))

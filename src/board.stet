@@ -201,10 +201,7 @@ pub fn Board.grid(self) -> Grid {
     if is_solution(rows, @cells) { rows == result.rows }
   }
 
-  order = @order()
-  Grid.new(
-    List.filled_by(order, row => List.filled_by(order, column => @cells[row][column] else never))
-  )
+  Grid.new(@cells.map(row => row.filter_map(cell => cell)))
 }
 
 fn Board.has_blank(self) -> Bool {

@@ -25,9 +25,40 @@ pub fn solve<T: Key + Copy>(
   clues: [List<T?>],
   max_guesses: GuessLimit = default_max_guesses,
 ) -> Verdict<T> fails Refusal {
-  match search.solve(check_clues(symbols, clues), max_guesses) {
+  claim succeeds == (can_start_clues(symbols, clues) and clues.size == symbols.size)
+  claim if fails refusal { is_first_clue_refusal(refusal, symbols, clues) }
+  claim terminates
+  claim if succeeds and result is :no_solution {
+    every rows: List<List<T>> { not is_solution(symbols, rows, clues) }
+  }
+
+  claim if succeeds and result is :one(only) {
+    only.square.symbols == symbols
+      and is_only_solution(symbols, only.square.rows(), clues)
+      and only.is_easy == is_easy(symbols, clues, only.square.rows())
+  }
+
+  claim if succeeds and result is :several(a, b) {
+    a.symbols == symbols
+      and b.symbols == symbols
+      and is_solution(symbols, a.rows(), clues)
+      and is_solution(symbols, b.rows(), clues)
+      and a.rows() != b.rows()
+  }
+
+  // Whatever the limit is, easy clues are solved.
+  claim if succeeds {
+    every rows: List<List<T>> {
+      if is_easy(symbols, clues, rows) { result is :one(_) }
+    }
+  }
+
+  numbered = check_clues(symbols, clues)
+  proof numbering_keeps_solutions(symbols, clues, numbered)
+  match search.solve(numbered, max_guesses) {
     :no_solution => :no_solution
-    :one(grid, is_easy) => :one(OnlySolution { square: Square { symbols, grid }, is_easy })
+    :one(grid, was_easy) =>
+      :one(OnlySolution { square: Square { symbols, grid }, is_easy: was_easy })
     :several(a, b) => :several(Square { symbols, grid: a }, Square { symbols, grid: b })
     :undecided => :undecided
   }
@@ -53,22 +84,72 @@ pub fn make_puzzle<T: Key + Copy>(
   pins: [Cell] = [],
   max_guesses: GuessLimit = default_max_guesses,
 ) -> Puzzle<T> fails Refusal {
-  for pin in pins {
-    if pin.row >= square.order() or pin.column >= square.order() { fail :pin_outside(pin) }
+  spec symbols = square.symbols
+  claim succeeds == blanking.are_within(pins, symbols.size)
+  claim if fails refusal {
+    refusal is :pin_outside(pin)
+      and pins.first_where(p => p.row >= symbols.size or p.column >= symbols.size) == pin
+  }
+
+  claim if fails { identical(rng, old rng) }
+  claim terminates
+  claim if succeeds {
+    identical(result.solution, square) and is_only_solution(symbols, square.rows(), result.clues)
+  }
+
+  claim if succeeds {
+    every pin in pins { result.clues[pin.row][pin.column] is not none }
+  }
+
+  claim if succeeds {
+    result.is_easy == is_easy(symbols, result.clues, square.rows())
+  }
+
+  claim if succeeds and result.is_known_minimal {
+    is_minimal(level, symbols, result.clues, square.rows(), pins)
+  }
+
+  claim if succeeds and level is :easy { result.is_easy and result.is_known_minimal }
+
+  // `solve` accepts the clues.
+  claim if succeeds {
+    can_start_clues(symbols, result.clues) and result.clues.size == symbols.size
+  }
+
+  order = square.order()
+  if pins.first_where(pin => pin.row >= order or pin.column >= order) is some(pin) {
+    fail :pin_outside(pin)
   }
 
   blanked = blanking.make_clues(square.grid, level, pins, max_guesses, edit rng)
+  clues = name_clues(square.symbols, blanked.clues)
+  proof numbering_keeps_solutions(symbols, clues, blanked.clues)
+  proof numbering_keeps_clue_clashes(symbols, clues, blanked.clues)
   Puzzle {
-    clues: blanked.clues.map(row => row.map(cell => cell.map(number => square.symbols[number]))),
+    clues,
     solution: square,
     is_easy: blanked.is_easy,
     is_known_minimal: blanked.is_known_minimal,
   }
 }
 
+fn name_clues<T: Key + Copy>(symbols: [T], numbered: [List<u32?>]) -> List<List<T?>> {
+  proved require definitions.are_clues(numbered) and numbered.size == symbols.size
+  claim clues_stand_for(numbered, symbols, result)
+
+  numbered.map(row => row.map(cell => cell.map(number => symbols[number])))
+}
+
 // Returns the clues as numbers, unless they have a fault for which `Square.of` refuses a square.
 fn check_clues<T: Key + Copy>(symbols: [T], clues: [List<T?>]) -> List<List<u32?>> fails Refusal {
+  claim succeeds == (can_start_clues(symbols, clues) and clues.size == symbols.size)
+  claim if fails refusal { is_first_clue_refusal(refusal, symbols, clues) }
+  claim if succeeds {
+    definitions.are_clues(result) and clues_stand_for(result, symbols, clues)
+  }
+
   numbered = number_clues(symbols, clues)
+  proof numbering_keeps_clue_clashes(symbols, clues, numbered)
   var cells = clashing_cells(numbered, symbols.size)
   cells.retain(cell => numbered[cell.row][cell.column] is not none)
   if not cells.is_empty() { fail :clash(cells) }
@@ -77,15 +158,28 @@ fn check_clues<T: Key + Copy>(symbols: [T], clues: [List<T?>]) -> List<List<u32?
 }
 
 fn number_clues<T: Key + Copy>(symbols: [T], clues: [List<T?>]) -> List<List<u32?>> fails Refusal {
+  claim succeeds == are_clue_rows(symbols, clues)
+  claim if succeeds {
+    clues_stand_for(result, symbols, clues) and symbols.size <= max_order
+  }
+
+  claim if fails refusal { is_first_clue_refusal(refusal, symbols, clues) }
+
   numbers = number_symbols(symbols)
   if clues.size > symbols.size { fail :too_many_rows }
 
   var numbered = List<List<u32?>>()
   for row, entries in clues {
+    invariant clues_stand_for(numbered, symbols, clues[..row])
+
     if entries.size != symbols.size { fail :wrong_length(row) }
 
     var line = List<u32?>.filled(entries.size, none)
     for column, entry in entries {
+      invariant line.size == entries.size and every i in 0..line.size {
+        if i < column { stands_for(line[i], symbols, entries[i]) } else { line[i] is none }
+      }
+
       symbol = entry else continue
       line[column] = numbers.get(symbol) else fail :unknown_symbol(Cell { row, column })
     }
@@ -94,4 +188,118 @@ fn number_clues<T: Key + Copy>(symbols: [T], clues: [List<T?>]) -> List<List<u32
   }
 
   numbered
+}
+
+// The claims above are written in terms of these definitions, which are never compiled.
+
+// Whether the rows are a Latin square that keeps every clue.
+pub spec fn is_solution<T: Exact>(symbols: [T], rows: [List<T>], clues: [List<T?>]) -> Bool {
+  is_latin_square(symbols, rows)
+    and definitions.is_square(clues, symbols.size)
+    and every row in 0..symbols.size, column in 0..symbols.size {
+      if clues[row][column] is some(symbol) { rows[row][column] == symbol }
+    }
+}
+
+pub spec fn is_only_solution<T: Key + Copy>(
+  symbols: [T],
+  solution: [List<T>],
+  clues: [List<T?>],
+) -> Bool {
+  is_solution(symbols, solution, clues) and every rows: List<List<T>> {
+    if is_solution(symbols, rows, clues) { rows == solution }
+  }
+}
+
+// What the symbols are makes no difference to these two, so they're defined for numbers.
+pub spec fn is_easy<T: Exact>(symbols: [T], clues: [List<T?>], solution: [List<T>]) -> Bool {
+  definitions.is_easy(clue_numbers(symbols, clues), row_numbers(symbols, solution))
+}
+
+pub spec fn is_minimal<T: Exact>(
+  level: Level,
+  symbols: [T],
+  clues: [List<T?>],
+  solution: [List<T>],
+  pins: [Cell],
+) -> Bool {
+  blanking.is_minimal(level, clue_numbers(symbols, clues), row_numbers(symbols, solution), pins)
+}
+
+pub spec fn row_numbers<T: Exact>(symbols: [T], rows: [List<T>]) -> [List<u32>] {
+  rows.map(row => row.map(symbol => number_of(symbols, symbol)))
+}
+
+pub spec fn clue_numbers<T: Exact>(symbols: [T], clues: [List<T?>]) -> [List<u32?>] {
+  clues.map(row => row.map(clue => if clue is some(symbol) {
+    some(number_of(symbols, symbol))
+  } else {
+    none
+  }))
+}
+
+// A symbol's position in the list. For anything else, it's a number that no symbol has.
+pub spec fn number_of<T: Exact>(symbols: [T], symbol: T) -> u32 {
+  u32(min(symbols.find(symbol) else max_order, max_order))
+}
+
+// The rest are for clues what latin.stet's definitions are for rows.
+
+pub spec fn is_clue_row<T: Exact>(symbols: [T], row: [T?]) -> Bool {
+  row.size == symbols.size and every clue in row { is_clue(symbols, clue) }
+}
+
+pub spec fn is_clue<T: Exact>(symbols: [T], clue: T?) -> Bool {
+  if clue is some(symbol) { symbols.has(symbol) } else { true }
+}
+
+pub spec fn are_clue_rows<T: Exact>(symbols: [T], clues: [List<T?>]) -> Bool {
+  are_clue_rows_above(symbols, clues, clues.size)
+}
+
+pub spec fn are_clue_rows_above<T: Exact>(symbols: [T], clues: [List<T?>], row: Int) -> Bool {
+  are_distinct(symbols)
+    and row <= clues.size <= symbols.size
+    and every above in 0..row { is_clue_row(symbols, clues[above]) }
+}
+
+pub spec fn can_start_clues<T: Exact>(symbols: [T], clues: [List<T?>]) -> Bool {
+  are_clue_rows(symbols, clues) and every row in 0..clues.size, column in 0..symbols.size {
+    not clue_clashes_at(clues, row, column)
+  }
+}
+
+pub spec fn clue_clashes_at<T: Exact>(clues: [List<T?>], row: Int, column: Int) -> Bool {
+  clues[row][column] is not none and clashes_at(clues, row, column)
+}
+
+pub spec fn is_first_clue_refusal<T: Exact>(
+  refusal: Refusal,
+  symbols: [T],
+  clues: [List<T?>],
+) -> Bool {
+  match refusal {
+    :repeated_symbol(repeat) => is_first_repeat(repeat, symbols)
+    :too_many_rows => are_distinct(symbols) and clues.size > symbols.size
+    :wrong_length(row) => are_clue_rows_above(symbols, clues, row)
+      and row < clues.size
+      and clues[row].size != symbols.size
+    :unknown_symbol(cell) => are_clue_rows_above(symbols, clues, cell.row)
+      and cell.row < clues.size
+      and clues[cell.row].size == symbols.size
+      and clues[cell.row].find_where(clue => not is_clue(symbols, clue)) == cell.column
+    :clash(cells) => are_clue_rows(symbols, clues)
+      and not cells.is_empty()
+      and are_the_clue_clashes(cells, clues, symbols.size)
+    :too_few_rows => can_start_clues(symbols, clues) and clues.size < symbols.size
+    :pin_outside(_) => false
+  }
+}
+
+pub spec fn are_the_clue_clashes<T: Exact>(cells: [Cell], clues: [List<T?>], order: Int) -> Bool {
+  are_in_reading_order(cells)
+    and (every cell in cells { cell.row < clues.size and cell.column < order })
+    and every row in 0..clues.size, column in 0..order {
+      blanking.lists(cells, row, column) == clue_clashes_at(clues, row, column)
+    }
 }

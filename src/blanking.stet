@@ -31,7 +31,7 @@ pub fn make_clues(
   max_guesses: GuessLimit,
   edit rng: Rng,
 ) -> Blanked {
-  proved require are_within(pins, solution.order())
+  proved require are_within(pins, solution.rows.size)
   claim are_clues(result.clues) and is_only_solution(solution.rows, result.clues)
   claim every pin in pins { result.clues[pin.row][pin.column] is not none }
   claim result.is_easy == is_easy(result.clues, solution.rows)
@@ -84,7 +84,7 @@ fn unpinned_cells(order: Size, pins: [Cell], edit rng: Rng) -> List<Cell> {
 
 fn blank_while_easy(edit board: Board, solution: Grid, turns: [Cell]) {
   proved require is_puzzle(board, solution) and is_easy(board.cells, solution.rows)
-  proved require are_within(turns, board.order())
+  proved require are_within(turns, board.cells.size)
   claim is_puzzle(board, solution) and is_easy(board.cells, solution.rows)
   claim lost_only(board.cells, old board.cells, turns)
   claim are_needed(:easy, turns, board.cells, solution.rows)
@@ -125,7 +125,7 @@ fn blank_while_unique(
   turns: [Cell],
   max_guesses: GuessLimit,
 ) -> Bool {
-  proved require is_puzzle(board, solution) and are_within(turns, board.order())
+  proved require is_puzzle(board, solution) and are_within(turns, board.cells.size)
   claim is_puzzle(board, solution) and lost_only(board.cells, old board.cells, turns)
   claim if result { are_needed(:any, turns, board.cells, solution.rows) }
 
@@ -161,9 +161,9 @@ fn find_second_solution(
   cell: Cell,
 ) -> Finding {
   proved require board.is_no_deeper_than(0) and is_solution(solution.rows, board.cells)
-  proved require search.has_order(board.order())
-    and cell.row < board.order()
-    and cell.column < board.order()
+  proved require search.has_order(board.cells.size)
+    and cell.row < board.cells.size
+    and cell.column < board.cells.size
   proved require every rows: List<List<u32>> {
     if is_solution(rows, board.cells)
         and rows[cell.row][cell.column] == solution.rows[cell.row][cell.column] {
@@ -196,7 +196,7 @@ fn find_second_solution(
 }
 
 fn entry_at(solution: Grid, cell: Cell) -> Entry {
-  proved require cell.row < solution.order() and cell.column < solution.order()
+  proved require cell.row < solution.rows.size and cell.column < solution.rows.size
 
   Entry { row: cell.row, column: cell.column, symbol: solution.rows[cell.row][cell.column] }
 }

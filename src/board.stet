@@ -46,7 +46,7 @@ pub fn Board.fill(edit self, entry: Entry, depth: Size) {
 }
 
 pub fn Board.blank(edit self, row: Size, column: Size) {
-  proved require row < @order() and column < @order()
+  proved require row < @cells.size and column < @cells.size
   claim @cells == with_cell(old @cells, row, column, none)
   claim every r in 0..@order(), c in 0..@order() {
     (r == row and c == column) or @depths[r][c] == (old @depths)[r][c]
@@ -145,7 +145,7 @@ fn Board.sweep(edit self, kind: Kind, depth: Size) -> Sweep {
 
 // Fills in a need's only way, or returns false if it has none.
 fn Board.meet(edit self, need: Need, depth: Size) -> Bool {
-  proved require @is_open(need) and @needs.tally(need.kind).ways[need.x][need.y] <= 1
+  proved require @is_open(need) and @needs.tally_of(need).ways[need.x][need.y] <= 1
   claim @adds_to(old self, depth) and follows_from(@cells, old @cells)
   claim count_blanks(@cells) == count_blanks(old @cells) - Int(result)
   claim result or has_no_solution(@cells)
@@ -169,7 +169,7 @@ fn Board.meet(edit self, need: Need, depth: Size) -> Bool {
 
 // The entries that fit, of those that would meet this need.
 pub fn Board.ways(self, need: Need) -> List<Entry> {
-  proved require need.is_within(@order())
+  proved require need.is_within(@cells.size)
   claim every way in result { @allows(way) }
   claim if @is_open(need) {
     every rows: List<List<u32>> {
@@ -213,23 +213,23 @@ fn Board.has_blank(self) -> Bool {
 // The claims above are written in terms of these definitions, which are never compiled.
 
 pub spec fn Board.allows(self, entry: Entry) -> Bool {
-  entry.is_within(@order()) and fits(@cells, entry.row, entry.column, entry.symbol)
+  entry.is_within(@cells.size) and fits(@cells, entry.row, entry.column, entry.symbol)
 }
 
 pub spec fn Board.is_at(self, outcome: Outcome) -> Bool {
   match outcome {
     :finished => is_full(@cells)
     :stuck => not is_full(@cells) and not has_forced(@cells)
-    :dead_end(need) => need.is_within(@order()) and has_no_solution(@cells)
+    :dead_end(need) => need.is_within(@cells.size) and has_no_solution(@cells)
   }
 }
 
 pub spec fn Board.is_open(self, need: Need) -> Bool {
-  need.is_within(@order()) and @needs.tally(need.kind).is_open[need.x][need.y]
+  need.is_within(@cells.size) and @needs.tally_of(need).is_open[need.x][need.y]
 }
 
 pub spec fn Board.is_no_deeper_than(self, depth: Int) -> Bool {
-  every row in 0..@order(), column in 0..@order() {
+  every row in 0..@cells.size, column in 0..@cells.size {
     @cells[row][column] is none or @depths[row][column] <= depth
   }
 }
@@ -239,14 +239,14 @@ pub spec fn Board.clue_at(self, row: Int, column: Int) -> u32? {
 }
 
 pub spec fn Board.has_clues(self, clues: [List<u32?>]) -> Bool {
-  is_square(clues, @order()) and every row in 0..@order(), column in 0..@order() {
+  is_square(clues, @cells.size) and every row in 0..@cells.size, column in 0..@cells.size {
     @clue_at(row, column) == clues[row][column]
   }
 }
 
 // Whether this is the earlier board, with none, some or all of its blanks filled at this depth.
 pub spec fn Board.adds_to(self, earlier: Board, depth: Int) -> Bool {
-  @order() == earlier.order() and every row in 0..@order(), column in 0..@order() {
+  @cells.size == earlier.cells.size and every row in 0..@cells.size, column in 0..@cells.size {
     if earlier.cells[row][column] is none {
       @cells[row][column] is none or @depths[row][column] == depth
     } else {
@@ -264,7 +264,7 @@ pub spec fn Board.is_rewound(
   end_row: Int,
   end_column: Int,
 ) -> Bool {
-  @order() == earlier.order() and every row in 0..@order(), column in 0..@order() {
+  @cells.size == earlier.cells.size and every row in 0..@cells.size, column in 0..@cells.size {
     if comes_before(row, column, end_row, end_column) and earlier.depths[row][column] > depth {
       @cells[row][column] is none
     } else {

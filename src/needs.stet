@@ -88,7 +88,7 @@ pub fn Needs.tally(self, kind: Kind) -> read Tally {
 }
 
 pub fn Needs.fits(self, entry: Entry) -> Bool {
-  proved require entry.is_within(@order())
+  proved require entry.is_within(@cells.is_open.size)
 
   @cells.is_open[entry.row][entry.column]
     and @columns.is_open[entry.column][entry.symbol]
@@ -97,7 +97,7 @@ pub fn Needs.fits(self, entry: Entry) -> Bool {
 
 // Closes the three needs that an entry meets, or opens them again if they're closed.
 pub fn Needs.flip_all(edit self, entry: Entry) {
-  proved require entry.is_within(@order())
+  proved require entry.is_within(@cells.is_open.size)
   claim @order() == (old self).order()
   claim is_flipped(@cells.is_open, old @cells.is_open, entry.row, entry.column)
   claim is_flipped(@columns.is_open, old @columns.is_open, entry.column, entry.symbol)
@@ -109,7 +109,7 @@ pub fn Needs.flip_all(edit self, entry: Entry) {
 }
 
 fn Needs.flip(edit self, need: Need) {
-  proved require need.is_within(@order())
+  proved require need.is_within(@cells.is_open.size)
 
   match need.kind {
     :cell => flip_in(edit @cells, edit @columns, edit @rows, need.x, need.y)
@@ -175,9 +175,17 @@ pub spec fn Entry.meets(self, need: Need) -> Bool {
 
 pub spec fn Need.is_within(self, order: Int) -> Bool { @x < order and @y < order }
 
+pub spec fn Needs.tally_of(self, need: Need) -> Tally {
+  match need.kind {
+    :cell => @cells
+    :column => @columns
+    :row => @rows
+  }
+}
+
 // Whether the open needs are just those that these cells don't meet.
 pub spec fn Needs.are_those_of(self, cells: [List<u32?>]) -> Bool {
-  @order() == cells.size and every x in 0..cells.size, y in 0..cells.size {
+  @cells.is_open.size == cells.size and every x in 0..cells.size, y in 0..cells.size {
     @cells.is_open[x][y] == (cells[x][y] is none)
       and @columns.is_open[x][y] == not column_has(cells, x, y)
       and @rows.is_open[x][y] == not row_has(cells, y, x)

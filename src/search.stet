@@ -94,7 +94,7 @@ pub fn Search.find(
   known: Grid?,
   clues: ProofOnly<List<List<u32?>>>,
 ) -> Finding {
-  proved require @has_order(board.order()) and board.has_clues(clues) and all_fit(untried, board)
+  proved require @has_order(board.cells.size) and board.has_clues(clues) and all_fit(untried, board)
   claim @has_order(board.order()) and board.has_clues(clues) and all_fit(untried, board)
   claim if result is :found(grid) {
     is_solution(grid.rows, clues) and not is_known(grid.rows, known)
@@ -142,7 +142,7 @@ fn try_last(
   edit untried: List<Entry>,
   clues: ProofOnly<List<List<u32?>>>,
 ) -> Outcome {
-  proved require not untried.is_empty() and board.has_clues(clues) and all_fit(untried, board)
+  proved require untried.size > 0 and board.has_clues(clues) and all_fit(untried, board)
   claim board.has_clues(clues)
     and all_fit(untried, board)
     and board.is_no_deeper_than(untried.size + 1)
@@ -175,7 +175,7 @@ fn try_last(
 
 // Adds a guess for each way to meet one of the board's needs.
 fn Search.branch(self, board: Board, edit untried: List<Entry>) {
-  proved require @has_order(board.order()) and not is_full(board.cells)
+  proved require @has_order(board.cells.size) and not is_full(board.cells)
   proved require all_fit(untried, board) and board.is_no_deeper_than(untried.size + 1)
   claim all_fit(untried, board)
   claim every rows: List<List<u32>> {
@@ -194,7 +194,7 @@ fn Search.branch(self, board: Board, edit untried: List<Entry>) {
 // answers, but going where the dead ends have been finds a bad guess out sooner. This is dom/wdeg,
 // from Boussemart and others, "Boosting systematic search by weighting constraints" (2004).
 fn Search.choose_need(self, board: Board) -> Need {
-  proved require @has_order(board.order()) and not is_full(board.cells)
+  proved require @has_order(board.cells.size) and not is_full(board.cells)
   claim board.is_open(result)
 
   var best: Need? = none, best_score = 0.0
@@ -246,22 +246,23 @@ pub spec fn all_fit(untried: [Entry], board: Board) -> Bool {
 }
 
 pub spec fn fits_to_depth(guess: Entry, board: Board, depth: Int) -> Bool {
-  guess.is_within(board.order()) and every row in 0..board.order(), column in 0..board.order() {
-    if board.cells[row][column] is some(symbol) and board.depths[row][column] <= depth {
-      Int(row == guess.row) + Int(column == guess.column) + Int(symbol == guess.symbol) < 2
+  guess.is_within(board.cells.size)
+    and every row in 0..board.cells.size, column in 0..board.cells.size {
+      if board.cells[row][column] is some(symbol) and board.depths[row][column] <= depth {
+        Int(row == guess.row) + Int(column == guess.column) + Int(symbol == guess.symbol) < 2
+      }
     }
-  }
 }
 
 // Whether these rows are a Latin square that one of the guesses would lead to.
 pub spec fn is_ahead(rows: [List<u32>], board: Board, untried: [Entry]) -> Bool {
-  rows.size == board.order() and is_latin(rows) and any i in 0..untried.size {
+  rows.size == board.cells.size and is_latin(rows) and any i in 0..untried.size {
     untried[i].is_in(rows) and agrees_to_depth(rows, board, i + 1)
   }
 }
 
 pub spec fn agrees_to_depth(rows: [List<u32>], board: Board, depth: Int) -> Bool {
-  every row in 0..board.order(), column in 0..board.order() {
+  every row in 0..board.cells.size, column in 0..board.cells.size {
     if board.cells[row][column] is some(symbol) and board.depths[row][column] <= depth {
       rows[row][column] == symbol
     }

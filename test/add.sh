@@ -39,6 +39,22 @@ fn completed_rows<T: Key + Copy>(symbols: [T], rows: [List<T>]) -> List<List<T>>
   latin.complete(symbols, rows, edit rng).square.rows()
 }
 
+fn solved_rows<T: Key + Copy>(symbols: [T], clues: [List<T?>]) -> List<List<T>>?
+    fails latin.Refusal {
+  claim if succeeds and result is some(rows) { latin.is_only_solution(symbols, rows, clues) }
+  claim if fails refusal { latin.is_first_clue_refusal(refusal, symbols, clues) }
+
+  if latin.solve(symbols, clues) is :one(only) { only.square.rows() } else { none }
+}
+
+fn puzzle_clues<T: Key + Copy>(square: latin.Square<T>, level: latin.Level) -> List<List<T?>>
+    fails latin.Refusal {
+  claim succeeds and latin.is_only_solution(square.symbols, square.rows(), result)
+
+  var rng = random.new(1)
+  latin.make_puzzle(square, edit rng, level).clues
+}
+
 fn use_every_call<T: Key + Copy>(symbols: [T]) fails latin.Refusal {
   square = latin.Square.of(symbols, completed_rows(symbols, drawn_rows(symbols).first_items(1)))
   if 1 <= square.order() <= latin.max_counted_order {
@@ -46,6 +62,8 @@ fn use_every_call<T: Key + Copy>(symbols: [T]) fails latin.Refusal {
     _ = square.count_2x2_subsquares()
     _ = square.count_3x3_subsquares()
   }
+
+  for level in latin.Level.all { _ = solved_rows(symbols, puzzle_clues(square, level)) }
 }
 
 fn main() {

@@ -70,7 +70,7 @@ proof fn only_way_is_forced(board: Board, need: Need, z: Size) {
   spec entry = need.way(z)
 
   require board.is_open(need), board.allows(entry)
-  require board.needs.tally(need.kind).ways[need.x][need.y] <= 1
+  require board.needs.tally_of(need).ways[need.x][need.y] <= 1
 
   claim is_forced(board.cells, entry.row, entry.column, entry.symbol)
 

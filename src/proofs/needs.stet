@@ -70,7 +70,7 @@ spec fn Needs.are_opened(
   x: Int,
   y: Int,
 ) -> Bool {
-  @order() == cells.size and every a in 0..cells.size, b in 0..cells.size {
+  @cells.is_open.size == cells.size and every a in 0..cells.size, b in 0..cells.size {
     @cells.is_open[a][b] == (comes_before(a, b, x, y) and cells[a][b] is none)
       and @columns.is_open[a][b] == (comes_before(a, b, x, y) and not in_column[a][b])
       and @rows.is_open[a][b] == (comes_before(a, b, x, y) and not in_row[a][b])

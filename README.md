@@ -1,7 +1,7 @@
 # latin
 Random Latin squares for Stet programs: grids in which each symbol appears once in every row and every column.
 
-Shuffling the rows, columns and symbols of one square reaches only a small family of them. This package walks among all of them by Jacobson-Matthews moves. It also completes rows that you supply, and counts small subsquares so that you can judge the mixing.
+Shuffling the rows, columns and symbols of one square reaches only a small family of them. This package walks among all of them by Jacobson-Matthews moves. It also completes rows that you supply, counts small subsquares so that you can judge the mixing, and makes and solves puzzles.
 
 Add it with `stet add PATH_TO_THIS_FOLDER local/latin`, and then:
 
@@ -33,19 +33,73 @@ demo/main.stet is a longer example, which `stet run demo/main.stet` builds and r
 | `draw(symbols, edit rng, extra_steps: 0)` | A Sample from the walk, labeled `:approximately_uniform` |
 | `complete(symbols, rows, edit rng)` | A Sample with your rows on top and the rest from random matching, labeled `:not_uniform` |
 | `Square.of(symbols, rows)` | A Square that you already have, once it's been checked |
+| `solve(symbols, clues, max_guesses: 100_000)` | A Verdict on a grid of symbols and blanks |
+| `make_puzzle(square, edit rng, level, pins: [], max_guesses: 100_000)` | A Puzzle whose only solution is your square |
 | `sample.square`, `sample.distribution` | The Square, and its label |
 | `square.rows()`, `at(row, column)`, `order()`, `symbols` | Its contents. The order is the number of symbols |
 | `square.count_2x2_subsquares()`, `count_3x3_subsquares()` | How many sets of k rows and k columns hold just k symbols |
 
-A symbol can be anything that you can copy and use as a Map's key, such as an integer, a Decimal, a Char or a Text, but not a float. Rows and columns are counted from 0. Input that can't make a square fails with a `Refusal`, which is the first of these that applies:
+A symbol can be anything that you can copy and use as a Map's key, such as an integer, a Decimal, a Char or a Text, but not a float. Rows and columns are counted from 0. Bad input fails with a `Refusal`, which is the first of these that applies:
 
 | Refusal | Why |
 |-|-|
 | `:repeated_symbol(positions)` | The list of symbols has one twice |
 | `:too_many_rows` | There are more rows than symbols |
-| `:wrong_length(row)`, `:unknown_symbol(cell)` | This is the first row that isn't full, or that holds something else |
-| `:clash(cells)` | Each of these cells matches another in its row or column |
-| `:too_few_rows` | `Square.of` was given only part of a square |
+| `:wrong_length(row)`, `:unknown_symbol(cell)` | This is the first row that doesn't have a cell for each symbol, or that holds something else. Clues may hold blanks |
+| `:clash(cells)` | Each of these cells matches another in its row or column. Blanks never clash |
+| `:too_few_rows` | `Square.of` or `solve` was given fewer rows than symbols |
+| `:pin_outside(cell)` | This is the first of `make_puzzle`'s pins that isn't in the square |
+
+## Puzzles
+This is from demo/puzzle.stet, which goes on to solve the puzzle.
+
+```stet
+var rng = random.new(2027)
+symbols = "ABCDE".char_list()
+square = latin.draw(symbols, edit rng).square
+
+puzzle = latin.make_puzzle(square, edit rng, :easy, pins: [latin.Cell { row: 0, column: 0 }])
+for row in puzzle.clues { Console.print(row.map(clue => "{clue else '.'}").join(" ")) }
+```
+```
+D . B . .
+. . . D .
+C E . . .
+. . . . E
+. . . . A
+```
+
+*Clues* are a whole grid, with `none` for each blank, and a *solution* is a Latin square that keeps them all. A symbol *fits* a blank if it's in neither that row nor that column. A blank is *forced* if only one symbol fits it, or if some symbol fits it and no other blank in its row, or no other in its column. Clues are *easy* if filling forced blanks, over and over, finishes the square. A *guess* is one symbol tried in a blank that isn't forced.
+
+| `solve` gives | When |
+|-|-|
+| `:no_solution` | The clues don't clash, but can't be finished |
+| `:one(only)` | `only.square` is the one solution. `only.is_easy` says whether the clues are easy |
+| `:several(first, second)` | These are two different solutions, and there may be more |
+| `:undecided` | It needs more than `max_guesses` guesses |
+
+A Puzzle has `clues`, which `solve` accepts as they are, `solution`, `is_easy` and `is_known_minimal`. The random numbers choose which clues go, and pinned cells always stay. Neither call's result is uniform, or labeled so.
+
+| Level | The clues | They're minimal if blanking any one that isn't pinned would |
+|-|-|-|
+| `:easy` | Are easy, and always minimal | Make them not easy |
+| `:any` | Need not be easy | Allow a second solution |
+
+Level any starts from level easy's clues and blanks more, so small puzzles often stay easy: 82% did at order 9, and 41% at order 12. If the limit leaves a clue unsettled, that clue stays, and `is_known_minimal` is false.
+
+`max_guesses` is for the whole call, and can be any Int from 0 up. Easy clues and level easy need none. Raising it never changes a verdict that was decided.
+
+These are median times for drawn squares, with the default limit.
+
+| Order | Make, `:easy` | Make, `:any` | Known to be minimal at `:any` | Solve that puzzle |
+|-:|-:|-:|-:|-:|
+| 9 | 0.3 ms | 0.9 ms | 1,000 of 1,000 | 0.01 ms |
+| 12 | 1 ms | 4 ms | 5,000 of 5,000 | 0.04 ms |
+| 20 | 8 ms | 0.14 s | 50 of 50 | 1 ms |
+| 30 | 46 ms | 1.6 s | 0 of 10 | 0.3 ms |
+| 100 | 17 s | 33 s | 0 of 1 | 9 ms |
+
+The slowest puzzle of order 12 took 8 ms to make. At order 30, scattered clues are hardest to solve when about three fifths of the cells are given. A few of those used up the limit, which took 1.7 s.
 
 ## Judging the mixing
 The longer the walk, the closer every square comes to being equally likely, but nobody has proved how long is enough. `draw` takes `standard_steps(order)` steps from square to square, which is over five times what it took to lose all measured trace of the starting square, at orders from 31 to 1,024. To walk further, pass `extra_steps`.
@@ -72,18 +126,25 @@ These hold whatever the random numbers are.
 - `draw` takes exactly `standard_steps(order) + extra_steps` steps, all on one walk, and returns what it gets by shuffling the square where that ends. From order 2 up, each step makes at least one move.
 - `draw` labels its result as approximately uniform, and `complete` never does.
 - Both counts of subsquares are what you'd get by trying every set of rows and columns of `square.rows()`.
+- A verdict is never wrong: there's no solution, there's just the one, or the two differ. Every square in it is Latin and keeps all your clues. Easy clues are solved whatever the limit is.
+- A puzzle's clues have exactly one solution, which is your square, whatever the level, pins or limit. Pinned cells stay, and `solve` accepts the clues.
+- Clues are called easy exactly when they are. A puzzle that's known to be minimal is minimal, and one at level easy is always both.
 - Every call ends, and none panics, so a program that says `must not panic` and `must terminate` can use the package.
 
 Where the proofs stop:
-- They're checked with Int as the type of symbol. With Char and Text, test/add.sh proves that calls end and don't panic, that `draw` and `complete` give Latin squares for all the input that they should, and that `complete` keeps your rows or gives the right refusal. The rest is tested.
+- They're checked with Int as the type of symbol. With Char and Text, test/add.sh proves that calls end and don't panic, that `draw` and `complete` give Latin squares for all the input that they should, that `complete` keeps your rows or gives the right refusal, that `solve` is right about a refusal or a single solution, and that a puzzle's only solution is your square. The rest is tested.
+- They take easy to mean that, whichever of the solution's cells you add to the clues, some blank is forced until none is left. That this is the same as filling forced blanks over and over is tested.
 - They say nothing of how long a call takes, or of running out of memory.
-- Four things are up to you. They're checked at run time, and panic if they're wrong: `at` needs a cell inside the square, `extra_steps` has to be from 0 to 2^56, the counts need an order of at most `max_counted_order` (2,097,151), and `standard_steps` one from 0 to 2^48.
+- Some things are up to you. They're checked at run time, and panic if they're wrong: `at` needs a cell inside the square, `extra_steps` and a Cell's row and column have to be from 0 to 2^56, `max_guesses` can't be negative, the counts need an order of at most `max_counted_order` (2,097,151), and `standard_steps` one from 0 to 2^48.
 
 ## What's only tested
 - That draws are close to uniform. They're compared with all the squares of orders 2 to 4, and with the exact spread of subsquare counts at orders 5 and 6. Moves are compared with the paper's definition.
 - That the shuffle only reorders rows, columns and symbols.
 - That every completion can come up, at orders up to 5.
-- That a refusal's time follows the size of your input. Each kind is tried with 500,000 symbols.
+- That clues that aren't easy get a verdict other than `:undecided`, and that puzzles at level any are known to be minimal, when the limit allows. Verdicts are compared with a plain solver's, on all the clues of orders 0 to 3 and on random ones up to order 7.
+- That guesses are counted rightly against the limit, and that raising it changes no decided verdict.
+- That a seed repeats its puzzle, and that all 27 minimal puzzles of a square of order 3 come up.
+- That a refusal's time follows the size of your input. Each kind but `:pin_outside` is tried with 500,000 symbols.
 - The messages.
 
 A random search could in theory go on forever. So a step of the walk finishes without random numbers after `1000 * order` moves, and so does a search in the matching after `100 * order^2` picks. The proofs cover those endings. That they're too rare to affect the odds is only measured: in hundreds of millions of searches, none used a thirtieth of its limit.

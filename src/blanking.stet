@@ -9,12 +9,12 @@ import random { Rng }
 import ./board { Board }
 import ./clashes { Cell }
 import ./clues {
-  are_clues, comes_before, filling_shows_what_is_easy, is_easy, is_full, is_only_solution,
-  is_solution, is_square, keeps, with_cell,
+  are_clues, comes_before, filling_shows_what_is_easy, is_easy, is_only_solution, is_solution,
+  is_square, keeps, with_cell,
 }
 import ./grid { Grid }
 import ./needs { Entry, Need }
-import ./search { Finding, GuessLimit, Search, all_fit, is_ahead }
+import ./search { Finding, GuessLimit, Search, is_ahead }
 
 pub data Blanked { clues: List<List<u32?>>, is_easy: Bool, is_known_minimal: Bool }
 
@@ -69,8 +69,6 @@ fn unpinned_cells(order: Size, pins: [Cell], edit rng: Rng) -> List<Cell> {
 
   var cells = List<Cell>()
   for row in 0..order {
-    invariant are_unpinned_before(cells, pins, order, row, 0)
-
     for column in 0..order {
       invariant are_unpinned_before(cells, pins, order, row, column)
 
@@ -92,6 +90,8 @@ fn blank_while_easy(edit board: Board, solution: Grid, turns: [Cell]) {
   for done, cell in turns {
     invariant is_puzzle(board, solution) and is_easy(board.cells, solution.rows)
     invariant lost_only(board.cells, old board.cells, turns)
+
+    // Each cell that has had its turn is blank, or can't be spared.
     invariant are_needed(:easy, turns[..done], board.cells, solution.rows)
 
     spec before = board.cells
@@ -132,8 +132,9 @@ fn blank_while_unique(
   var search = Search.new(board.order(), max_guesses)
   for done, cell in turns {
     invariant is_puzzle(board, solution) and lost_only(board.cells, old board.cells, turns)
+
+    // Each cell that has had its turn is blank, or can't be spared.
     invariant are_needed(:any, turns[..done], board.cells, solution.rows)
-    invariant search.has_order(board.order())
 
     if board.cells[cell.row][cell.column] is none { continue }
 
@@ -185,9 +186,7 @@ fn find_second_solution(
   prove every rows: List<List<u32>> {
     if is_solution(rows, clues) and rows != solution.rows { is_ahead(rows, board, untried) }
   } by {
-    prove is_solution(rows, board.cells) and not original.is_in(rows)
     prove any way in ways { way.is_in(rows) }
-    prove any guess in untried { guess.is_in(rows) }
   }
 
   finding = search.find(edit board, edit untried, solution, proof_only(clues))

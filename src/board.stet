@@ -3,9 +3,8 @@
 part proofs/board
 
 import ./clues {
-  are_clues, column_has, comes_before, fits, follows_from, has_forced, has_no_solution, holds,
-  is_forced, is_full, is_solution, is_square, keeps, row_has, with_cell, forced_fill_follows,
-  lines_have_every_symbol,
+  are_clues, comes_before, fits, follows_from, forced_fill_follows, has_forced, has_no_solution,
+  is_forced, is_full, is_solution, is_square, lines_have_every_symbol, with_cell,
 }
 import ./grid { Grid }
 import ./needs { Entry, Kind, Need, Needs, Tally, count_ways, is_set }
@@ -63,8 +62,6 @@ pub fn Board.rewind(edit self, depth: Size) {
   claim @is_rewound(old self, depth, @order(), 0)
 
   for row in 0..@order() {
-    invariant @is_rewound(old self, depth, row, 0)
-
     for column in 0..@order() {
       invariant @is_rewound(old self, depth, row, column)
 
@@ -86,8 +83,6 @@ pub fn Board.fill_forced(edit self, depth: Size) -> Outcome {
 
     var has_filled = false
     for done, kind in Kind.all {
-      invariant @adds_to(old self, depth) and follows_from(@cells, old @cells)
-      invariant count_blanks(@cells) + passes + Int(has_filled) <= count_blanks(old @cells)
       invariant has_filled
         or every i in 0..done { leave_choices(@needs.tally(Kind.all[i]), @order(), 0) }
 
@@ -121,13 +116,9 @@ fn Board.sweep(edit self, kind: Kind, depth: Size) -> Sweep {
 
   var has_filled = false
   for x in 0..@order() {
-    invariant @adds_to(old self, depth) and follows_from(@cells, old @cells)
-    invariant count_blanks(@cells) + Int(has_filled) <= count_blanks(old @cells)
     invariant has_filled or (identical(self, old self) and leave_choices(@needs.tally(kind), x, 0))
 
     for y in 0..@order() {
-      invariant @adds_to(old self, depth) and follows_from(@cells, old @cells)
-      invariant count_blanks(@cells) + Int(has_filled) <= count_blanks(old @cells)
       invariant has_filled
         or (identical(self, old self) and leave_choices(@needs.tally(kind), x, y))
 
@@ -158,7 +149,6 @@ fn Board.meet(edit self, need: Need, depth: Size) -> Bool {
       proof only_way_is_forced(self, need, z)
       @fill(entry, depth)
       proof forced_fill_follows(old @cells, @cells, entry.row, entry.column, entry.symbol)
-      proof fill_leaves_fewer_blanks(old @cells, @cells, entry)
       return true
     }
   }
@@ -181,7 +171,6 @@ pub fn Board.ways(self, need: Need) -> List<Entry> {
 
   var ways = List<Entry>()
   for z in 0..@order() {
-    invariant every way in ways { @allows(way) }
     invariant every i in 0..z {
       if @allows(need.way(i)) { ways.has(need.way(i)) }
     }

@@ -131,7 +131,7 @@ fn flip_in(edit xy: Tally, edit yz: Tally, edit zx: Tally, x: Size, y: Size) {
   change = if opens { 1 } else { -1 }
   proof flip_changes_counts(old xy.is_open, xy.is_open, yz.is_open, zx.is_open, x, y)
   for z in 0..xy.is_open.size {
-    invariant is_square(yz.ways, order) and is_square(zx.ways, order)
+    // The ways before z have been brought up to date in this tally.
     invariant every a in 0..order, b in 0..order {
       yz.ways[a][b]
         == if a == y and b < z {
@@ -141,6 +141,7 @@ fn flip_in(edit xy: Tally, edit yz: Tally, edit zx: Tally, x: Size, y: Size) {
         }
     }
 
+    // The same goes for the other.
     invariant every a in 0..order, b in 0..order {
       zx.ways[a][b]
         == if b == x and a < z {

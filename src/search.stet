@@ -4,8 +4,8 @@
 // same search further.
 import ./board { Board, Outcome }
 import ./clues {
-  are_clues, comes_before, filling_shows_what_is_easy, has_no_solution, is_easy, is_full,
-  is_only_solution, is_solution, is_square, keeps,
+  are_clues, comes_before, has_no_solution, is_easy, is_full, is_only_solution, is_solution,
+  is_square, keeps,
 }
 import ./grid { Grid, is_latin }
 import ./needs { Entry, Kind, Need }
@@ -40,8 +40,6 @@ pub fn solve(take clues: List<List<u32?>>, max_guesses: GuessLimit) -> Verdict {
   prove keeps(board.cells, given) and board.has_clues(given)
   prove every rows: List<List<u32>> {
     if is_solution(rows, given) { is_easy(given, rows) == (outcome is :finished) }
-  } by {
-    filling_shows_what_is_easy(given, board.cells, rows)
   }
 
   match outcome {
@@ -113,7 +111,6 @@ pub fn Search.find(
   }
 
   while @guesses_left > 0 {
-    invariant @has_order(board.order()) and board.has_clues(clues) and all_fit(untried, board)
     invariant every rows: List<List<u32>> {
       if is_ahead(rows, old board, old untried) {
         is_ahead(rows, board, untried) or is_known(rows, known)
@@ -186,8 +183,6 @@ fn Search.branch(self, board: Board, edit untried: List<Entry>) {
 
   ways = board.ways(@choose_need(board))
   untried.extend(ways)
-  prove every i in 0..ways.size { untried[old untried.size + i] == ways[i] }
-  prove every i in 0..old untried.size { untried[i] == (old untried)[i] }
 }
 
 // Returns the open need with the fewest ways for its weight. Any open need would give right
@@ -203,12 +198,6 @@ fn Search.choose_need(self, board: Board) -> Need {
 
     tally = board.needs.tally(kind)
     for x in 0..board.order() {
-      invariant if best is some(need) {
-        board.is_open(need)
-      } else {
-        is_full_before(board.cells, x, 0)
-      }
-
       for y in 0..board.order() {
         invariant if best is some(need) {
           board.is_open(need)

@@ -13,14 +13,6 @@ spec fn count_blanks(cells: [List<u32?>]) -> Int {
 proof fn blanks_are_bounded(cells: [List<u32?>]) {
   require is_square(cells, cells.size)
   claim count_blanks(cells) <= cells.size * cells.size
-
-  sum_bounds(cells, row => row.count(cell => cell is none), 0, cells.size)
-}
-
-proof fn fill_leaves_fewer_blanks(before: [List<u32?>], after: [List<u32?>], entry: Entry) {
-  require are_clues(before), entry.is_within(before.size), before[entry.row][entry.column] is none
-  require after == with_cell(before, entry.row, entry.column, some(u32(entry.symbol)))
-  claim count_blanks(after) == count_blanks(before) - 1
 }
 
 // Whether each open need, as far as this one in reading order, has two ways or more.
@@ -46,7 +38,6 @@ proof fn one_way_is_alone(yz: [List<Bool>], zx: [List<Bool>], x: Int, y: Int, z:
     i => is_set(yz, y, i) and is_set(zx, i, x),
     i => i != z and is_set(yz, y, i) and is_set(zx, i, x),
   )
-  count_range(range_list(0, order), i => i != z and is_set(yz, y, i) and is_set(zx, i, x))
 }
 
 proof fn forced_means_one_way(board: Board, row: Int, column: Int, symbol: Int) {

@@ -58,8 +58,6 @@ proof fn forced_stays_forced(
   prove every r in 0..order, c in 0..order, s in 0..order {
     if fits(more, r, c, s) { fits(clues, r, c, s) }
   }
-
-  prove more[row][column] is not none or fits(more, row, column, symbol)
 }
 
 pub proof fn forced_fill_follows(
@@ -101,6 +99,4 @@ pub proof fn filling_shows_what_is_easy(
   }
 
   claim if not is_full(end) and not has_forced(end) { not is_easy(clues, solution) }
-
-  prove is_solution(solution, end)
 }

@@ -20,8 +20,6 @@ proof fn flip_changes_counts(
     count_ways(zx, xy, a, z)
       == count_ways(zx, before, a, z) + if a == y and zx[z][x] { change } else { 0 }
   } by {
-    unfold count_ways(zx, xy, a, z)
-    unfold count_ways(zx, before, a, z)
     count_differs_at(
       range_list(0, order),
       x,
@@ -34,8 +32,6 @@ proof fn flip_changes_counts(
     count_ways(xy, yz, z, b)
       == count_ways(before, yz, z, b) + if b == x and yz[y][z] { change } else { 0 }
   } by {
-    unfold count_ways(xy, yz, z, b)
-    unfold count_ways(before, yz, z, b)
     count_differs_at(
       range_list(0, order),
       y,

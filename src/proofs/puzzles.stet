@@ -65,6 +65,4 @@ proof fn numbering_keeps_it_latin<T: Exact>(symbols: [T], rows: [List<T>]) {
   prove every column in 0..order { are_distinct(rows.map(row => row[column])) } by {
     pigeonhole(symbols, symbol => symbol, rows.map(row => row[column]))
   }
-
-  prove stand_for(row_numbers(symbols, rows), symbols, rows)
 }

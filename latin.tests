@@ -315,6 +315,7 @@ fn verdict_of(text: Str, max_guesses: GuessLimit) -> Text {
 }
 
 test verdict_of {
+  "", 100_000                              => "there are more rows than symbols"
   "A../.B./...", 100_000                   => "ACB/CBA/BAC, easy"
   "A../.B./...", 0                         => "ACB/CBA/BAC, easy"
   "A./.B", 100_000                         => "no solution"

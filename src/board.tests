@@ -1,5 +1,5 @@
 import random
-import ./plain_puzzles { clues_of, scattered_clues }
+import ./plain_puzzles { Clues, clues_of, scattered_clues }
 
 fn expect_ways_are_counted(board: Board) {
   all = List.filled_by(board.order(), i => Size(i))
@@ -47,14 +47,14 @@ test "forced blanks are filled as the definition says, and can be taken back" (s
   }
 }
 
-fn outcome_of(text: Str) -> Outcome {
-  var board = Board.new(clues_of(text))
+fn outcome_of(clues: Clues) -> Outcome {
+  var board = Board.new(clues)
   board.fill_forced(1)
 }
 
 test outcome_of {
-  "A../.B./..."                   => :finished
-  ".A.../..CE./.C..E/...BC/B...." => :finished
-  ".A.D./..C../...AE/..AB./B...." => :stuck
-  "A./.B"                         => :dead_end(Need { kind: :cell, x: 0, y: 1 })
+  clues_of("A../.B./...")                   => :finished
+  clues_of(".A.../..CE./.C..E/...BC/B....") => :finished
+  clues_of(".A.D./..C../...AE/..AB./B....") => :stuck
+  clues_of("A./.B")                         => :dead_end(Need { kind: :cell, x: 0, y: 1 })
 }

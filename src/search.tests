@@ -61,18 +61,18 @@ test "a verdict that's decided stays the same as the limit is raised" (seed: Int
   }
 }
 
-fn guesses_needed(text: Str) -> Int {
+fn guesses_needed(clues: Clues) -> Int {
   var limit = 0
-  while solve(clues_of(text), limit) is :undecided { limit += 1 }
+  while solve(clues, limit) is :undecided { limit += 1 }
 
   limit
 }
 
 test guesses_needed {
-  "A../.B./..."         => 0
-  "A./.B"               => 0
-  "../.."               => 2
-  "..CD/..DC/CDAB/DCBA" => 2
+  clues_of("A../.B./...")         => 0
+  clues_of("A./.B")               => 0
+  clues_of("../..")               => 2
+  clues_of("..CD/..DC/CDAB/DCBA") => 2
 }
 
 // Three blanks in the top row can each hold only A or B, and every need has two ways or more.

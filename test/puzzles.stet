@@ -33,7 +33,10 @@ fn main() {
   }
 
   check(made_and_solved(30, :easy, 1, 10s).is_known_minimal, "level easy to be minimal")
-  hard = made_and_solved(30, :any, 1, 10s)
+
+  // Alone, this takes 1.6 s of the 10 s that are promised. Here it shares the machine with a
+  // prover.
+  hard = made_and_solved(30, :any, 1, 30s)
   check(not hard.is_known_minimal, "order 30 to use up the limit")
 
   // Nothing depends on the symbols fitting in one machine word.

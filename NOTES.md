@@ -1,7 +1,8 @@
 # Notes
 
 ## Open questions
-None.
+1. What if the hidden cells leave no puzzle? The ticket doesn't say. Hiding two whole rows, or a 2 by 2 subsquare, allows a second solution whatever else is shown, so no answer could keep both rule 11 and rule 16. Such a call is refused, after the ticket's own refusals. So is one at level easy whose hidden cells leave no easy clues, and one at level any whose limit is too low to show that there's one solution.
+2. Is this a fair reading of rule 10? Those three refusals come from solving the square that I passed, with its hidden cells blank. They take about as long as `solve` would, and at level any that grows with the limit that I passed too. Refusing without a search would be quicker, but would turn away hidden cells that leave a good puzzle at level any.
 
 ## Rules that must always hold
 1. Every square that I get has each of my symbols exactly once in every row and every column. I never see a flawed grid.
@@ -18,7 +19,9 @@ None.
 12. A verdict is never wrong, and every square in it is Latin and keeps all my clues.
 13. What's called easy or minimal is so.
 14. Easy clues and level easy need no guesses, and raising the limit never changes a verdict that was decided.
-15. The same seed gives the same square or puzzle.
+15. The same seed gives the same square or puzzle. Repeats and the order of my hidden cells make no difference to it.
+16. A puzzle that I'm given shows none of my hidden cells.
+17. With no hidden cells, calls that I've already written work unchanged, and each seed gives the puzzle that it gave before cells could be hidden.
 
 ## Other rules
 - No symbols give the empty square, and aren't refused.
@@ -30,4 +33,6 @@ None.
 - Random numbers come only from a `random.Rng`.
 - Every symbol that's tried in a blank that isn't forced counts as a guess, even the last one left to try there.
 - Clues have no solution, with no guess needed, if filling forced blanks leaves a blank that no symbol fits, or a row or column with no place for a symbol that it lacks.
-- At level any, the clues are some or all of those that level easy gives for the same seed. With a limit of 0 they're the same.
+- Where level easy gives a puzzle, the clues at level any are some or all of its clues for the same seed. With a limit of 0 they're the same.
+- Whether hidden cells are refused never depends on the random numbers.
+- Level easy makes no guesses, so it refuses hidden cells that allow a second solution just as it does any others that leave no easy clues.

@@ -503,3 +503,24 @@ test "an awkward puzzle of order 12 is known to be minimal, with guesses to spar
   square = Square.of(numbers(12), plain.cyclic_rows(12))
   expect make_puzzle(square, edit rng, :any, max_guesses: 2000).is_known_minimal
 }
+
+fn text_of_clues(puzzle: Puzzle<Char>) -> Text {
+  puzzle.clues.map(row => row.map(clue => "{clue else '.'}").join("")).join("/")
+}
+
+// Gives the clues, and then the generator's next number. Every argument goes by position.
+fn made_from_seed(seed: Int, level: Level, max_guesses: GuessLimit) -> Text {
+  var rng = random.new(seed)
+  square = draw(letters(8), edit rng).square
+  puzzle = make_puzzle(square, edit rng, level, top_cells(2), max_guesses)
+  "{text_of_clues(puzzle)} {rng.below(1_000_000)}"
+}
+
+// These were recorded before cells could be hidden.
+test made_from_seed {
+  6, :easy, 100_000 => "HE....../C..G..BE/.D..GB../.F.H...G/FG..A.D./GB.E.H.F/..A...FD/A....F.. 473315"
+  6, :any, 30       => "HE....../C..G..BE/.D..GB../.F.H...G/FG..A.D./GB.E.H.F/..A...FD/A....F.. 473315"
+  6, :any, 100_000  => "HE....../C..G..BE/....GB../.F.H...G/FG..A.D./GB.E.H.F/..A...FD/A....F.. 473315"
+  16, :easy, 0      => "HE.G...D/B.F....G/.....BH./A.CE..../DBG....A/CAB..H../.C..H.F./.....GE. 652196"
+  16, :any, 100_000 => "HE.G...D/B.F....G/.....BH./A.CE..../DB.....A/CAB..H../.C..H.F./.....GE. 652196"
+}

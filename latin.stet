@@ -42,10 +42,13 @@ pub type Refusal =
   | repeated_symbol(RepeatedSymbol)
   | too_many_rows
   | too_few_rows
-  | wrong_length(Size)    // The first row that doesn't have a cell for each symbol.
+  | wrong_length(Size)  // The first row that doesn't have a cell for each symbol.
   | unknown_symbol(Cell)  // The first cell that holds something other than one of the symbols.
-  | clash(List<Cell>)     // Every cell that matches another in its row or column, in reading order.
-  | pin_outside(Cell)     // The first pinned cell that isn't in the square.
+  | clash(List<Cell>)  // Every cell that matches another in its row or column, in reading order.
+  | pin_outside(Cell)  // The first pinned cell that isn't in the square.
+  | hidden_outside(Cell)  // The first hidden cell that isn't in the square.
+  | hidden_and_pinned(Cell)  // The first hidden cell that's also pinned.
+  | hidden_not_easy  // No clues that leave the hidden cells blank are easy.
 
 pub type Cell = clashes.Cell
 
@@ -62,6 +65,9 @@ Refusal is Shown {
       :unknown_symbol(cell) => "{cell} isn't one of the symbols"
       :clash(cells) => "these cells clash: {list_briefly(cells)}"
       :pin_outside(cell) => "{cell} is pinned, but isn't in the square"
+      :hidden_outside(cell) => "{cell} is hidden, but isn't in the square"
+      :hidden_and_pinned(cell) => "{cell} is both hidden and pinned"
+      :hidden_not_easy => "no easy puzzle leaves all the hidden cells blank"
     }
   }
 }
@@ -339,7 +345,7 @@ pub spec fn is_first_refusal<T: Exact>(refusal: Refusal, symbols: [T], rows: [Li
       and is_first_unknown(symbols, rows[cell.row], cell.column)
     :clash(cells) => has_clash(symbols, rows) and are_the_clashes(cells, rows, symbols.size)
     :too_few_rows => can_start_square(symbols, rows) and rows.size < symbols.size
-    :pin_outside(_) => false
+    :pin_outside(_) | :hidden_outside(_) | :hidden_and_pinned(_) | :hidden_not_easy => false
   }
 }
 

@@ -524,3 +524,121 @@ test made_from_seed {
   16, :easy, 0      => "HE.G...D/B.F....G/.....BH./A.CE..../DBG....A/CAB..H../.C..H.F./.....GE. 652196"
   16, :any, 100_000 => "HE.G...D/B.F....G/.....BH./A.CE..../DB.....A/CAB..H../.C..H.F./.....GE. 652196"
 }
+
+fn cells_at(places: [(Size, Size)]) -> List<Cell> {
+  places.map(((row, column)) => Cell { row, column })
+}
+
+fn top_row(order: Size) -> List<Cell> { List.filled_by(order, column => Cell { row: 0, column }) }
+
+// Returns the clues that a seed gives for ABC/BCA/CAB, which are always easy and minimal.
+fn small_clues(seed: Int, level: Level, pins: [Cell], hidden: [Cell]) -> Text {
+  var rng = random.new(seed)
+  square = square_of("ABC/BCA/CAB")
+  puzzle = make_puzzle(square, edit rng, level, pins, hidden: hidden)
+  expect puzzle.is_easy and puzzle.is_known_minimal and puzzle.solution == square
+  text_of_clues(puzzle)
+}
+
+test "with the diagonal hidden, each of six puzzles comes up, and no other" {
+  level = each(Level.all)
+  diagonal = cells_at([(0, 0), (1, 1), (2, 2)])
+  var seen = Set<Text>()
+  for seed in 0..2000 { seen.add(small_clues(seed, level, [], diagonal)) }
+
+  expect seen.keys().sorted()
+    == [".../..A/C..", ".../B../.A.", "..C/.../.A.", "..C/B../...", ".B./.../C..", ".B./..A/..."]
+}
+
+test "repeats and the order of the hidden cells make no difference" (seed: Int) {
+  level = each(Level.all)
+  hidden = top_row(3) + cells_at([(0, 0), (1, 0), (2, 0)])
+  clues = small_clues(seed, level, [], hidden)
+  expect clues is ".../.C./..B" | ".../.CA/.A." | ".../..A/.AB"
+  expect small_clues(seed, level, [], hidden.reversed()) == clues
+  expect small_clues(seed, level, [], hidden + hidden) == clues
+}
+
+test "cells can be hidden and others pinned" (seed: Int) {
+  hidden = top_row(3) + cells_at([(1, 1), (2, 2)])
+  expect small_clues(seed, each(Level.all), cells_at([(1, 0), (2, 1)]), hidden) == ".../B../.A."
+}
+
+// Checks that the call is refused for this reason, and leaves the generator as it was.
+fn expect_refused(square: Square<Char>, level: Level, pins: [Cell], hidden: [Cell], why: Refusal) {
+  var rng = random.new(1), unused = random.new(1)
+  expect make_puzzle(square, edit rng, level, pins, hidden: hidden) fails why
+  expect rng.next() == unused.next()
+}
+
+test "a pin outside is refused first, then a hidden cell outside, then one that's pinned" {
+  square = square_of("ABC/BCA/CAB")
+  cases: List<(List<Cell>, List<Cell>, Refusal)> = [
+    (
+      cells_at([(1, 1)]),
+      cells_at([(1, 1), (0, 3), (4, 0)]),
+      :hidden_outside(Cell { row: 0, column: 3 }),
+    ),
+    (
+      cells_at([(1, 1)]),
+      cells_at([(1, 1), (3, 0), (0, 3)]),
+      :hidden_outside(Cell { row: 3, column: 0 }),
+    ),
+    (
+      cells_at([(1, 1), (3, 3)]),
+      cells_at([(1, 1), (0, 3), (4, 0)]),
+      :pin_outside(Cell { row: 3, column: 3 }),
+    ),
+    (
+      cells_at([(0, 0), (2, 2)]),
+      cells_at([(1, 0), (2, 2), (0, 0)]),
+      :hidden_and_pinned(Cell { row: 2, column: 2 }),
+    ),
+    (top_cells(1), top_cells(9), :hidden_and_pinned(Cell { row: 0, column: 0 })),
+  ]
+
+  level = each(Level.all)
+  for (pins, hidden, why) in cases { expect_refused(square, level, pins, hidden, why) }
+}
+
+test "hidden cells that leave no easy clues are refused at level easy" {
+  expect_refused(square_of("ABC/BCA/CAB"), :easy, [], top_cells(6), :hidden_not_easy)
+}
+
+fn message_of(refusal: Refusal) -> Text { "{refusal}" }
+
+test message_of {
+  :hidden_outside(Cell { row: 0, column: 3 })    => "row 0, column 3 is hidden, but isn't in the square"
+  :hidden_and_pinned(Cell { row: 2, column: 1 }) => "row 2, column 1 is both hidden and pinned"
+  :hidden_not_easy                               => "no easy puzzle leaves all the hidden cells blank"
+}
+
+test "a word that's hidden in the top row is uncovered by solving" {
+  level = each(Level.all)
+  word = "PLANETS".char_list()
+  for seed in 0..100 {
+    var rng = random.new(seed)
+    square = complete(word, [word], edit rng).square
+    puzzle = make_puzzle(square, edit rng, level, hidden: top_row(7))
+    expect puzzle.clues[0].all(clue => clue is none) and puzzle.is_known_minimal
+    expect solve(word, puzzle.clues) is :one(only) and only.square.rows()[0] == word
+  }
+}
+
+test "README.md's puzzle is the same with no list of hidden cells, and with an empty one" {
+  var rng = random.new(2027)
+  square = draw(letters(5), edit rng).square
+  puzzle = if each(false, true) {
+    make_puzzle(square, edit rng, :easy, pins: top_cells(1), hidden: [])
+  } else {
+    make_puzzle(square, edit rng, :easy, pins: top_cells(1))
+  }
+
+  expect text_of_clues(puzzle) == "D.B../...D./CE.../....E/....A"
+}
+
+test "the one cell of the smallest square can be hidden" {
+  var rng = random.new(1)
+  puzzle = make_puzzle(square_of("A"), edit rng, each(Level.all), hidden: top_row(1))
+  expect text_of_clues(puzzle) == "."
+}

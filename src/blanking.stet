@@ -22,24 +22,40 @@ pub type Level =
   | easy  // The clues are easy, and blanking any one more would make them not easy.
   | any   // They need not be easy, and blanking any one more would allow a second solution.
 
+// Why the hidden cells can't all be blank.
+pub type Obstacle = not_easy
+
 // Level any carries on from the clues of level easy. Those cost no guesses, so even if the limit is
 // soon reached, most of the clues that can go have gone.
 pub fn make_clues(
   solution: Grid,
   level: Level,
   pins: [Cell],
+  hidden: [Cell],
   max_guesses: GuessLimit,
   edit rng: Rng,
-) -> Blanked {
-  proved require are_within(pins, solution.rows.size)
-  claim are_clues(result.clues) and is_only_solution(solution.rows, result.clues)
-  claim every pin in pins { result.clues[pin.row][pin.column] is not none }
-  claim result.is_easy == is_easy(result.clues, solution.rows)
-  claim if result.is_known_minimal { is_minimal(level, result.clues, solution.rows, pins) }
-  claim if level is :easy { result.is_easy and result.is_known_minimal }
+) -> Blanked fails Obstacle {
+  proved require are_within(pins, solution.rows.size) and are_within(hidden, solution.rows.size)
+  claim if succeeds {
+    are_clues(result.clues) and is_only_solution(solution.rows, result.clues)
+  }
+
+  claim if succeeds {
+    every pin in pins { result.clues[pin.row][pin.column] is not none }
+  }
+
+  claim if succeeds { result.is_easy == is_easy(result.clues, solution.rows) }
+  claim if succeeds and result.is_known_minimal {
+    is_minimal(level, result.clues, solution.rows, pins)
+  }
+
+  claim if succeeds and level is :easy { result.is_easy and result.is_known_minimal }
+
+  // More clues never hurt, so if showing every other cell won't do, nothing will.
+  var board = board_without(solution, hidden)
+  if not fills_itself(edit board, proof_only(solution.rows)) { fail :not_easy }
 
   turns = unpinned_cells(solution.order(), pins, edit rng)
-  var board = Board.new(solution.rows.map(row => row.map(symbol => some(symbol))))
   blank_while_easy(edit board, solution, turns)
   if level is :easy {
     return Blanked { clues: board.cells, is_easy: true, is_known_minimal: true }
@@ -48,6 +64,15 @@ pub fn make_clues(
   is_known_minimal = blank_while_unique(edit board, solution, turns, max_guesses)
   is_still_easy = fills_itself(edit board, proof_only(solution.rows))
   Blanked { clues: board.cells, is_easy: is_still_easy, is_known_minimal }
+}
+
+fn board_without(solution: Grid, hidden: [Cell]) -> Board {
+  proved require are_within(hidden, solution.rows.size)
+
+  var board = Board.new(solution.rows.map(row => row.map(symbol => some(symbol))))
+  for cell in hidden { board.blank(cell.row, cell.column) }
+
+  board
 }
 
 // Returns the cells that aren't pinned, in a random order.
@@ -93,6 +118,8 @@ fn blank_while_easy(edit board: Board, solution: Grid, turns: [Cell]) {
 
     // Each cell that has had its turn is blank, or can't be spared.
     invariant are_needed(:easy, turns[..done], board.cells, solution.rows)
+
+    if board.cells[cell.row][cell.column] is none { continue }
 
     spec before = board.cells
     board.blank(cell.row, cell.column)

@@ -36,7 +36,7 @@ test "easy clues are easy, keep the pins, and can't spare any other clue" (seed:
   order = rng.below(7)
   solution = completion.complete([], order, edit rng)
   pins = random_pins(order, edit rng)
-  blanked = make_clues(solution, :easy, pins, 0, edit rng)
+  blanked = make_clues(solution, :easy, pins, [], 0, edit rng)
   expect_puzzle(blanked, solution, pins)
   expect blanked.is_easy and blanked.is_known_minimal
   expect not with_one_fewer(blanked.clues, pins).any(fewer => plain_puzzles.is_easy(fewer))
@@ -48,7 +48,7 @@ test "at level any, no clue can be spared unless the puzzle says that it may be"
   solution = completion.complete([], order, edit rng)
   pins = random_pins(order, edit rng)
   max_guesses = each(0, 5, 20, 100_000)
-  blanked = make_clues(solution, :any, pins, max_guesses, edit rng)
+  blanked = make_clues(solution, :any, pins, [], max_guesses, edit rng)
   expect_puzzle(blanked, solution, pins)
   expect blanked.is_known_minimal or max_guesses < 100_000
   if blanked.is_known_minimal {
@@ -58,7 +58,7 @@ test "at level any, no clue can be spared unless the puzzle says that it may be"
 
 fn clues_for_seed(solution: Grid, level: Level, max_guesses: GuessLimit, seed: Int) -> Blanked {
   var rng = random.new(seed)
-  make_clues(solution, level, [], max_guesses, edit rng)
+  make_clues(solution, level, [], [], max_guesses, edit rng)
 }
 
 test "a higher limit only blanks more of level easy's clues, until they're minimal" {

@@ -76,13 +76,14 @@ pub type Puzzle<T: Key + Copy> {
 }
 
 // Blanks cells of a square, in a random order, for as long as the level allows. Pinned cells always
-// stay as clues. Level easy makes no guesses.
+// stay as clues, and hidden cells never do. Level easy makes no guesses.
 pub fn make_puzzle<T: Key + Copy>(
   square: Square<T>,
   edit rng: Rng,
   level: Level,
   pins: [Cell] = [],
   max_guesses: GuessLimit = default_max_guesses,
+  hidden: [Cell] = [],
 ) -> Puzzle<T> fails Refusal {
   spec symbols = square.symbols
   claim succeeds == blanking.are_within(pins, symbols.size)
@@ -116,12 +117,13 @@ pub fn make_puzzle<T: Key + Copy>(
     can_start_clues(symbols, result.clues) and result.clues.size == symbols.size
   }
 
-  order = square.order()
-  if pins.first_where(pin => pin.row >= order or pin.column >= order) is some(pin) {
-    fail :pin_outside(pin)
+  check_cells(square.order(), pins, hidden)
+  blanked = blanking.make_clues(square.grid, level, pins, hidden, max_guesses, edit rng) catch why {
+    match why {
+      :not_easy => fail :hidden_not_easy
+    }
   }
 
-  blanked = blanking.make_clues(square.grid, level, pins, max_guesses, edit rng)
   clues = name_clues(square.symbols, blanked.clues)
   proof numbering_keeps_solutions(symbols, clues, blanked.clues)
   proof numbering_keeps_clue_clashes(symbols, clues, blanked.clues)
@@ -131,6 +133,19 @@ pub fn make_puzzle<T: Key + Copy>(
     is_easy: blanked.is_easy,
     is_known_minimal: blanked.is_known_minimal,
   }
+}
+
+fn check_cells(order: Size, pins: [Cell], hidden: [Cell]) fails Refusal {
+  if pins.first_where(pin => pin.row >= order or pin.column >= order) is some(pin) {
+    fail :pin_outside(pin)
+  }
+
+  if hidden.first_where(cell => cell.row >= order or cell.column >= order) is some(cell) {
+    fail :hidden_outside(cell)
+  }
+
+  pinned = Set.of(pins)
+  if hidden.first_where(cell => pinned.has(cell)) is some(cell) { fail :hidden_and_pinned(cell) }
 }
 
 fn name_clues<T: Key + Copy>(symbols: [T], numbered: [List<u32?>]) -> List<List<T?>> {
@@ -292,7 +307,7 @@ pub spec fn is_first_clue_refusal<T: Exact>(
       and not cells.is_empty()
       and are_the_clue_clashes(cells, clues, symbols.size)
     :too_few_rows => can_start_clues(symbols, clues) and clues.size < symbols.size
-    :pin_outside(_) => false
+    :pin_outside(_) | :hidden_outside(_) | :hidden_and_pinned(_) | :hidden_not_easy => false
   }
 }
 

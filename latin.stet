@@ -48,7 +48,9 @@ pub type Refusal =
   | pin_outside(Cell)  // The first pinned cell that isn't in the square.
   | hidden_outside(Cell)  // The first hidden cell that isn't in the square.
   | hidden_and_pinned(Cell)  // The first hidden cell that's also pinned.
-  | hidden_not_easy  // No clues that leave the hidden cells blank are easy.
+  | hidden_not_easy  // At level easy, no clues that leave the hidden cells blank are easy.
+  | hidden_ambiguous  // At level any, all such clues allow a second solution.
+  | hidden_undecided  // It would take more guesses than the limit to say whether they do.
 
 pub type Cell = clashes.Cell
 
@@ -68,6 +70,8 @@ Refusal is Shown {
       :hidden_outside(cell) => "{cell} is hidden, but isn't in the square"
       :hidden_and_pinned(cell) => "{cell} is both hidden and pinned"
       :hidden_not_easy => "no easy puzzle leaves all the hidden cells blank"
+      :hidden_ambiguous => "the hidden cells can be filled in more than one way"
+      :hidden_undecided => "it takes more than max_guesses guesses to check the hidden cells"
     }
   }
 }
@@ -345,7 +349,8 @@ pub spec fn is_first_refusal<T: Exact>(refusal: Refusal, symbols: [T], rows: [Li
       and is_first_unknown(symbols, rows[cell.row], cell.column)
     :clash(cells) => has_clash(symbols, rows) and are_the_clashes(cells, rows, symbols.size)
     :too_few_rows => can_start_square(symbols, rows) and rows.size < symbols.size
-    :pin_outside(_) | :hidden_outside(_) | :hidden_and_pinned(_) | :hidden_not_easy => false
+    :pin_outside(_) | :hidden_outside(_) | :hidden_and_pinned(_) => false
+    :hidden_not_easy | :hidden_ambiguous | :hidden_undecided => false
   }
 }
 

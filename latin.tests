@@ -601,8 +601,58 @@ test "a pin outside is refused first, then a hidden cell outside, then one that'
   for (pins, hidden, why) in cases { expect_refused(square, level, pins, hidden, why) }
 }
 
-test "hidden cells that leave no easy clues are refused at level easy" {
-  expect_refused(square_of("ABC/BCA/CAB"), :easy, [], top_cells(6), :hidden_not_easy)
+fn blanks_of(text: Str) -> List<Cell> {
+  var blanks = List<Cell>()
+  for row, clues in clues_of(text) {
+    for column, clue in clues {
+      if clue is none { blanks.push(Cell { row, column }) }
+    }
+  }
+
+  blanks
+}
+
+test "hidden cells that allow a second solution are refused at both levels" {
+  (rows, shown) = each(
+    ("ABC/BCA/CAB", ".../.../CAB"),
+    ("ABC/BCA/CAB", ".../.../..."),
+    ("AB/BA", "../.."),
+    ("ABCD/BADC/CDAB/DCBA", "..CD/..DC/CDAB/DCBA"),
+  )
+
+  expect_refused(square_of(rows), :easy, [], blanks_of(shown), :hidden_not_easy)
+  expect_refused(square_of(rows), :any, [], blanks_of(shown), :hidden_ambiguous)
+}
+
+test "hidden cells that leave one solution but no easy clues need level any, and guesses" {
+  var rng = random.new(1), unused = random.new(1)
+  square = square_of("CAEDB/ABCED/DCBAE/EDABC/BEDCA")
+  shown = ".A.D./..C../...AE/..AB./B...."
+  hidden = blanks_of(shown)
+  expect_refused(square, :easy, [], hidden, :hidden_not_easy)
+  expect make_puzzle(square, edit rng, :any, [], 0, hidden) fails :hidden_undecided
+  expect rng.next() == unused.next()
+
+  puzzle = make_puzzle(square, edit rng, :any, hidden: hidden)
+  expect hidden.all(cell => puzzle.clues[cell.row][cell.column] is none)
+  expect puzzle.is_known_minimal and not puzzle.is_easy
+  expect solve(letters(5), puzzle.clues) is :one(only) and only.square == square
+}
+
+// With order^3 work, or with each hidden cell looked for among the pins, it would run out of time.
+test "hidden cells in a large square are refused without a long wait" {
+  order = 512
+  square = Square.of(numbers(order), plain.cyclic_rows(order))
+  half = order / 2
+  subsquare = cells_at([(0, 0), (0, half), (half, 0), (half, half)])
+  var rng = random.new(1)
+  expect make_puzzle(square, edit rng, :easy, hidden: subsquare) fails :hidden_not_easy
+  expect make_puzzle(square, edit rng, :any, hidden: subsquare) fails :hidden_ambiguous
+
+  last = Cell { row: 2, column: 2 }
+  pins = List.filled(500_000, Cell { row: 0, column: 0 }) + [last]
+  hidden = List.filled(500_000, Cell { row: 1, column: 1 }) + [last]
+  expect make_puzzle(square, edit rng, :any, pins, hidden: hidden) fails :hidden_and_pinned(last)
 }
 
 fn message_of(refusal: Refusal) -> Text { "{refusal}" }
@@ -611,6 +661,8 @@ test message_of {
   :hidden_outside(Cell { row: 0, column: 3 })    => "row 0, column 3 is hidden, but isn't in the square"
   :hidden_and_pinned(Cell { row: 2, column: 1 }) => "row 2, column 1 is both hidden and pinned"
   :hidden_not_easy                               => "no easy puzzle leaves all the hidden cells blank"
+  :hidden_ambiguous                              => "the hidden cells can be filled in more than one way"
+  :hidden_undecided                              => "it takes more than max_guesses guesses to check the hidden cells"
 }
 
 test "a word that's hidden in the top row is uncovered by solving" {

@@ -23,7 +23,7 @@ pub type Level =
   | any   // They need not be easy, and blanking any one more would allow a second solution.
 
 // Why the hidden cells can't all be blank.
-pub type Obstacle = not_easy
+pub type Obstacle = not_easy | ambiguous | undecided
 
 // Level any carries on from the clues of level easy. Those cost no guesses, so even if the limit is
 // soon reached, most of the clues that can go have gone.
@@ -51,9 +51,9 @@ pub fn make_clues(
 
   claim if succeeds and level is :easy { result.is_easy and result.is_known_minimal }
 
-  // More clues never hurt, so if showing every other cell won't do, nothing will.
   var board = board_without(solution, hidden)
-  if not fills_itself(edit board, proof_only(solution.rows)) { fail :not_easy }
+  var search = Search.new(solution.order(), max_guesses)
+  check_start(edit board, edit search, solution, level)
 
   turns = unpinned_cells(solution.order(), pins, edit rng)
   blank_while_easy(edit board, solution, turns)
@@ -61,7 +61,7 @@ pub fn make_clues(
     return Blanked { clues: board.cells, is_easy: true, is_known_minimal: true }
   }
 
-  is_known_minimal = blank_while_unique(edit board, solution, turns, max_guesses)
+  is_known_minimal = blank_while_unique(edit board, edit search, solution, turns)
   is_still_easy = fills_itself(edit board, proof_only(solution.rows))
   Blanked { clues: board.cells, is_easy: is_still_easy, is_known_minimal }
 }
@@ -73,6 +73,24 @@ fn board_without(solution: Grid, hidden: [Cell]) -> Board {
   for cell in hidden { board.blank(cell.row, cell.column) }
 
   board
+}
+
+// Fails unless the clues suit the level. If they don't, nor do any that have more blanks. It leaves
+// the board as it was.
+fn check_start(edit board: Board, edit search: Search, solution: Grid, level: Level)
+    fails Obstacle {
+  if fills_itself(edit board, proof_only(solution.rows)) { return }
+  if level is :easy { fail :not_easy }
+
+  spec clues = board.cells
+  _ = board.fill_forced(1)
+  var untried = List<Entry>()
+  search.branch(board, edit untried)
+  match search.find(edit board, edit untried, solution, proof_only(clues)) {
+    :found(_) => fail :ambiguous
+    :out_of_guesses => fail :undecided
+    :no_more => board.rewind(0)
+  }
 }
 
 // Returns the cells that aren't pinned, in a random order.
@@ -148,15 +166,14 @@ fn fills_itself(edit board: Board, solution: ProofOnly<List<List<u32>>>) -> Bool
 // Returns whether every clue was settled before the guesses ran out.
 fn blank_while_unique(
   edit board: Board,
+  edit search: Search,
   solution: Grid,
   turns: [Cell],
-  max_guesses: GuessLimit,
 ) -> Bool {
   proved require is_puzzle(board, solution) and are_within(turns, board.cells.size)
   claim is_puzzle(board, solution) and lost_only(board.cells, old board.cells, turns)
   claim if result { are_needed(:any, turns, board.cells, solution.rows) }
 
-  var search = Search.new(board.order(), max_guesses)
   for done, cell in turns {
     invariant is_puzzle(board, solution) and lost_only(board.cells, old board.cells, turns)
 

@@ -99,3 +99,106 @@ test "the limit is on the guesses for all the clues together" {
     clues_for_seed(solution, :easy, 0, 1).clues.sum(row => row.count(cell => cell is not none))
   expect not clues_for_seed(solution, :any, clues - 1, 1).is_known_minimal
 }
+
+fn blanks_of(clues: Clues) -> List<Cell> {
+  var blanks = List<Cell>()
+  for row, cells in clues {
+    for column, cell in cells {
+      if cell is none { blanks.push(Cell { row, column }) }
+    }
+  }
+
+  blanks
+}
+
+// What stands in the way, if these are all the cells that may be shown and guesses never run out.
+fn plain_obstacle(level: Level, shown: Clues) -> Obstacle? {
+  match level {
+    :easy if not plain_puzzles.is_easy(shown) => :not_easy
+    :any if solutions(shown).size > 1 => :ambiguous
+    else => none
+  }
+}
+
+// Hides the blanks of `shown`, and pins a few of its clues.
+fn expect_right_hiding(solution: Grid, level: Level, shown: Clues, edit rng: Rng) {
+  hidden = blanks_of(shown)
+  pins = random_pins(shown.size, edit rng).filter(pin => not hidden.has(pin))
+  var unused = copy rng
+  blanked = make_clues(solution, level, pins, hidden, 100_000, edit rng) catch obstacle {
+    expect plain_obstacle(level, shown) == obstacle and rng.next() == unused.next()
+    return
+  }
+
+  expect plain_obstacle(level, shown) is none
+  expect_puzzle(blanked, solution, pins)
+  expect hidden.all(cell => blanked.clues[cell.row][cell.column] is none)
+  expect blanked.is_known_minimal and (blanked.is_easy or level is :any)
+  expect with_one_fewer(blanked.clues, pins).all(fewer => plain_obstacle(level, fewer) is not none)
+
+  var jumbled = hidden + hidden.first_items(3)
+  rng.shuffle(edit jumbled)
+  expect make_clues(solution, level, pins, jumbled, 100_000, edit unused) == blanked
+}
+
+test "each set of cells of order 3 is hidden, unless that leaves no puzzle" {
+  var rng = random.new(1)
+  level = each(Level.all)
+  solution = completion.complete([], 3, edit rng)
+  for set in 0..512 {
+    var shown = plain_puzzles.some_of(solution.rows, 1.0, edit rng)
+    for cell in 0..9 {
+      if (set & (1 << cell)) == 0 { shown[cell / 3][cell % 3] = none }
+    }
+
+    expect_right_hiding(solution, level, shown, edit rng)
+  }
+}
+
+test "scattered cells are hidden, unless that leaves no puzzle" (seed: Int) {
+  var rng = random.new(seed)
+  solution = completion.complete([], rng.below(7), edit rng)
+  shown = plain_puzzles.some_of(solution.rows, each(0.4, 0.6, 0.9), edit rng)
+  expect_right_hiding(solution, each(Level.all), shown, edit rng)
+}
+
+// Returns a square of order 7, and some of its cells that have one solution but aren't easy.
+fn hard_start(edit rng: Rng) -> (Grid, Clues) {
+  loop {
+    solution = completion.complete([], 7, edit rng)
+    shown = plain_puzzles.some_of(solution.rows, 0.45, edit rng)
+    if search.solve(shown, 100_000) is :one(_, false) { return (solution, shown) }
+  }
+}
+
+test "hidden cells that leave one solution but no easy clues give a puzzle at level any" {
+  var rng = random.new(1)
+  for _ in 0..10 {
+    (solution, shown) = hard_start(edit rng)
+    for level in Level.all { expect_right_hiding(solution, level, shown, edit rng) }
+  }
+}
+
+test "checking the hidden cells takes the guesses that solving would, out of the call's limit" {
+  var rng = random.new(1)
+  for _ in 0..10 {
+    (solution, shown) = hard_start(edit rng)
+    hidden = blanks_of(shown)
+    var limit = 0
+    while search.solve(shown, limit) is :undecided {
+      expect make_clues(solution, :any, [], hidden, limit, edit rng) fails :undecided
+      limit += 1
+    }
+
+    // With all but one clue pinned, that one can only be settled if it needs no more guesses.
+    clues = unpinned_cells(7, hidden, edit rng)
+    for free in clues {
+      pins = clues.filter(cell => cell != free)
+      blanked = make_clues(solution, :any, pins, hidden.reversed(), limit, edit rng)
+      rest = plain_puzzles.with_cell(shown, free.row, free.column, none)
+      is_forced = plain_puzzles.with_forced_filled(rest)[free.row][free.column] is not none
+      expect blanked.is_known_minimal == is_forced
+      expect blanked.clues == if is_forced { rest } else { shown }
+    }
+  }
+}

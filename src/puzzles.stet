@@ -77,6 +77,9 @@ pub type Puzzle<T: Key + Copy> {
 
 // Blanks cells of a square, in a random order, for as long as the level allows. Pinned cells always
 // stay as clues, and hidden cells never do. Level easy makes no guesses.
+//
+// Some cells can't all be hidden, such as two whole rows, which the solver could swap. Those are
+// refused, whatever the random numbers are.
 pub fn make_puzzle<T: Key + Copy>(
   square: Square<T>,
   edit rng: Rng,
@@ -121,6 +124,8 @@ pub fn make_puzzle<T: Key + Copy>(
   blanked = blanking.make_clues(square.grid, level, pins, hidden, max_guesses, edit rng) catch why {
     match why {
       :not_easy => fail :hidden_not_easy
+      :ambiguous => fail :hidden_ambiguous
+      :undecided => fail :hidden_undecided
     }
   }
 
@@ -307,7 +312,8 @@ pub spec fn is_first_clue_refusal<T: Exact>(
       and not cells.is_empty()
       and are_the_clue_clashes(cells, clues, symbols.size)
     :too_few_rows => can_start_clues(symbols, clues) and clues.size < symbols.size
-    :pin_outside(_) | :hidden_outside(_) | :hidden_and_pinned(_) | :hidden_not_easy => false
+    :pin_outside(_) | :hidden_outside(_) | :hidden_and_pinned(_) => false
+    :hidden_not_easy | :hidden_ambiguous | :hidden_undecided => false
   }
 }
 

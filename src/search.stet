@@ -171,7 +171,7 @@ fn try_last(
 }
 
 // Adds a guess for each way to meet one of the board's needs.
-fn Search.branch(self, board: Board, edit untried: List<Entry>) {
+pub fn Search.branch(self, board: Board, edit untried: List<Entry>) {
   proved require @has_order(board.cells.size) and not is_full(board.cells)
   proved require all_fit(untried, board) and board.is_no_deeper_than(untried.size + 1)
   claim all_fit(untried, board)

@@ -25,8 +25,8 @@ pub type Level =
 // Why the hidden cells can't all be blank.
 pub type Obstacle = not_easy | ambiguous | undecided
 
-// Level any carries on from the clues of level easy. Those cost no guesses, so even if the limit is
-// soon reached, most of the clues that can go have gone.
+// Both levels first blank the clues that the others force. Those cost no guesses, so even if level
+// any soon reaches the limit, most of the clues that can go have gone.
 pub fn make_clues(
   solution: Grid,
   level: Level,
@@ -56,7 +56,7 @@ pub fn make_clues(
   check_start(edit board, edit search, solution, level)
 
   turns = unpinned_cells(solution.order(), pins, edit rng)
-  blank_while_easy(edit board, solution, turns)
+  blank_while_forced(edit board, solution, turns)
   if level is :easy {
     return Blanked { clues: board.cells, is_easy: true, is_known_minimal: true }
   }
@@ -123,15 +123,17 @@ fn unpinned_cells(order: Size, pins: [Cell], edit rng: Rng) -> List<Cell> {
   cells
 }
 
-fn blank_while_easy(edit board: Board, solution: Grid, turns: [Cell]) {
-  proved require is_puzzle(board, solution) and is_easy(board.cells, solution.rows)
-  proved require are_within(turns, board.cells.size)
-  claim is_puzzle(board, solution) and is_easy(board.cells, solution.rows)
+// Blanks each clue that filling forced blanks would bring back. If the clues are easy, those are
+// just the ones that they can lose and stay so.
+fn blank_while_forced(edit board: Board, solution: Grid, turns: [Cell]) {
+  spec was_easy = is_easy(old board.cells, solution.rows)
+  proved require is_puzzle(board, solution) and are_within(turns, board.cells.size)
+  claim is_puzzle(board, solution) and is_easy(board.cells, solution.rows) == was_easy
   claim lost_only(board.cells, old board.cells, turns)
   claim are_needed(:easy, turns, board.cells, solution.rows)
 
   for done, cell in turns {
-    invariant is_puzzle(board, solution) and is_easy(board.cells, solution.rows)
+    invariant is_puzzle(board, solution) and is_easy(board.cells, solution.rows) == was_easy
     invariant lost_only(board.cells, old board.cells, turns)
 
     // Each cell that has had its turn is blank, or can't be spared.
@@ -141,13 +143,21 @@ fn blank_while_easy(edit board: Board, solution: Grid, turns: [Cell]) {
 
     spec before = board.cells
     board.blank(cell.row, cell.column)
-    if not fills_itself(edit board, proof_only(solution.rows)) {
+    if not comes_back(edit board, cell) {
       board.fill(entry_at(solution, cell), 0)
       prove board.cells == before
     }
 
     proof needed_clues_stay_needed(:easy, turns[..done], before, board.cells, solution.rows)
   }
+}
+
+// Whether filling forced blanks fills this one. It leaves the board as it was.
+fn comes_back(edit board: Board, cell: Cell) -> Bool {
+  _ = board.fill_forced(1)
+  is_filled = board.cells[cell.row][cell.column] is not none
+  board.rewind(0)
+  is_filled
 }
 
 // Whether the clues are easy. It leaves the board as it was.

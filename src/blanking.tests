@@ -179,6 +179,21 @@ test "hidden cells that leave one solution but no easy clues give a puzzle at le
   }
 }
 
+test "even if checking the hidden cells uses up the limit, no clue stays that the others force" {
+  var rng = random.new(1)
+  for _ in 0..10 {
+    (solution, shown) = hard_start(edit rng)
+    var limit = 0
+    while search.solve(shown, limit) is :undecided { limit += 1 }
+
+    blanked = make_clues(solution, :any, [], blanks_of(shown), limit, edit rng)
+    expect_puzzle(blanked, solution, [])
+    for fewer in with_one_fewer(blanked.clues, []) {
+      expect plain_puzzles.with_forced_filled(fewer) != plain_puzzles.with_forced_filled(shown)
+    }
+  }
+}
+
 test "checking the hidden cells takes the guesses that solving would, out of the call's limit" {
   var rng = random.new(1)
   for _ in 0..10 {

@@ -36,6 +36,11 @@ pub fn make_clues(
   edit rng: Rng,
 ) -> Blanked fails Obstacle {
   proved require are_within(pins, solution.rows.size) and are_within(hidden, solution.rows.size)
+  proved require are_apart(pins, hidden)
+  claim if succeeds { can_hide(level, hidden, solution.rows) }
+  claim if fails obstacle { stands_in_the_way(obstacle, level, hidden, solution.rows) }
+  claim if fails { identical(rng, old rng) and not hidden.is_empty() }
+  claim if succeeds { are_blank(hidden, result.clues) }
   claim if succeeds {
     are_clues(result.clues) and is_only_solution(solution.rows, result.clues)
   }
@@ -53,6 +58,8 @@ pub fn make_clues(
 
   var board = board_without(solution, hidden)
   var search = Search.new(solution.order(), max_guesses)
+  proof the_most_clues_decide(:easy, hidden, board.cells, solution.rows)
+  proof the_most_clues_decide(:any, hidden, board.cells, solution.rows)
   check_start(edit board, edit search, solution, level)
 
   turns = unpinned_cells(solution.order(), pins, edit rng)
@@ -68,9 +75,14 @@ pub fn make_clues(
 
 fn board_without(solution: Grid, hidden: [Cell]) -> Board {
   proved require are_within(hidden, solution.rows.size)
+  claim result.is_no_deeper_than(0) and is_all_but(result.cells, solution.rows, hidden)
 
   var board = Board.new(solution.rows.map(row => row.map(symbol => some(symbol))))
-  for cell in hidden { board.blank(cell.row, cell.column) }
+  for done, cell in hidden {
+    invariant board.is_no_deeper_than(0) and is_all_but(board.cells, solution.rows, hidden[..done])
+
+    board.blank(cell.row, cell.column)
+  }
 
   board
 }
@@ -79,18 +91,52 @@ fn board_without(solution: Grid, hidden: [Cell]) -> Board {
 // the board as it was.
 fn check_start(edit board: Board, edit search: Search, solution: Grid, level: Level)
     fails Obstacle {
+  spec clues = old board.cells
+  proved require board.is_no_deeper_than(0) and is_solution(solution.rows, board.cells)
+  proved require search.has_order(board.cells.size)
+  claim board.is_no_deeper_than(0) and board.cells == clues and search.has_order(clues.size)
+  claim if succeeds {
+    is_only_solution(solution.rows, clues) and suits(level, clues, solution.rows)
+  }
+
+  claim if fails obstacle {
+    not is_easy(clues, solution.rows) and (obstacle is :not_easy) == (level is :easy)
+  }
+
+  claim if fails Obstacle.ambiguous { not is_only_solution(solution.rows, clues) }
+
   if fills_itself(edit board, proof_only(solution.rows)) { return }
   if level is :easy { fail :not_easy }
 
-  spec clues = board.cells
-  _ = board.fill_forced(1)
-  var untried = List<Entry>()
-  search.branch(board, edit untried)
-  match search.find(edit board, edit untried, solution, proof_only(clues)) {
+  match find_other_solution(edit board, edit search, solution) {
     :found(_) => fail :ambiguous
     :out_of_guesses => fail :undecided
-    :no_more => board.rewind(0)
+    :no_more => {}
   }
+}
+
+// Searches as `solve` would, but passes over the solution that's known. It leaves the board as it
+// was.
+fn find_other_solution(edit board: Board, edit search: Search, solution: Grid) -> Finding {
+  proved require board.is_no_deeper_than(0) and is_solution(solution.rows, board.cells)
+  proved require search.has_order(board.cells.size) and not is_easy(board.cells, solution.rows)
+  claim board.is_no_deeper_than(0) and board.cells == old board.cells
+  claim search.has_order(board.order())
+  claim if result is :found(_) { not is_only_solution(solution.rows, board.cells) }
+  claim if result is :no_more { is_only_solution(solution.rows, board.cells) }
+
+  spec clues = board.cells
+  _ = board.fill_forced(1)
+  proof filling_shows_what_is_easy(clues, board.cells, solution.rows)
+  var untried = List<Entry>()
+  search.branch(board, edit untried)
+  prove every rows: List<List<u32>> {
+    if is_solution(rows, clues) { is_ahead(rows, board, untried) }
+  }
+
+  finding = search.find(edit board, edit untried, solution, proof_only(clues))
+  board.rewind(0)
+  finding
 }
 
 // Returns the cells that aren't pinned, in a random order.
@@ -143,7 +189,7 @@ fn blank_while_forced(edit board: Board, solution: Grid, turns: [Cell]) {
 
     spec before = board.cells
     board.blank(cell.row, cell.column)
-    if not comes_back(edit board, cell) {
+    if not comes_back(edit board, cell, proof_only(before), proof_only(solution.rows)) {
       board.fill(entry_at(solution, cell), 0)
       prove board.cells == before
     }
@@ -153,8 +199,24 @@ fn blank_while_forced(edit board: Board, solution: Grid, turns: [Cell]) {
 }
 
 // Whether filling forced blanks fills this one. It leaves the board as it was.
-fn comes_back(edit board: Board, cell: Cell) -> Bool {
+fn comes_back(
+  edit board: Board,
+  cell: Cell,
+  before: ProofOnly<List<List<u32?>>>,
+  solution: ProofOnly<List<List<u32>>>,
+) -> Bool {
+  proved require board.is_no_deeper_than(0) and is_only_solution(solution, before)
+  proved require cell.row < before.size
+    and cell.column < before.size
+    and board.cells == with_cell(before, cell.row, cell.column, none)
+  claim board.is_no_deeper_than(0) and board.cells == old board.cells
+  claim if result { is_only_solution(solution, board.cells) }
+  claim is_easy(board.cells, solution) == (result and is_easy(before, solution))
+
   _ = board.fill_forced(1)
+  proof filling_shows_what_is_easy(old board.cells, board.cells, solution)
+  prove is_solution(solution, board.cells)
+  prove if board.cells[cell.row][cell.column] is not none { keeps(board.cells, before) }
   is_filled = board.cells[cell.row][cell.column] is not none
   board.rewind(0)
   is_filled
@@ -181,6 +243,7 @@ fn blank_while_unique(
   turns: [Cell],
 ) -> Bool {
   proved require is_puzzle(board, solution) and are_within(turns, board.cells.size)
+  proved require search.has_order(board.cells.size)
   claim is_puzzle(board, solution) and lost_only(board.cells, old board.cells, turns)
   claim if result { are_needed(:any, turns, board.cells, solution.rows) }
 
@@ -275,6 +338,34 @@ pub spec fn suits(level: Level, clues: [List<u32?>], solution: [List<u32>]) -> B
     :easy => is_easy(clues, solution)
     :any => is_only_solution(solution, clues)
   }
+}
+
+// Whether any clues at all that leave these cells blank would suit the level.
+pub spec fn can_hide(level: Level, hidden: [Cell], solution: [List<u32>]) -> Bool {
+  any clues: List<List<u32?>> { are_blank(hidden, clues) and suits(level, clues, solution) }
+}
+
+pub spec fn stands_in_the_way(
+  obstacle: Obstacle,
+  level: Level,
+  hidden: [Cell],
+  solution: [List<u32>],
+) -> Bool {
+  match obstacle {
+    :not_easy => level is :easy and not can_hide(:easy, hidden, solution)
+    :ambiguous => level is :any and not can_hide(:any, hidden, solution)
+    :undecided => level is :any and not can_hide(:easy, hidden, solution)
+  }
+}
+
+pub spec fn are_blank(cells: [Cell], clues: [List<u32?>]) -> Bool {
+  is_square(clues, clues.size)
+    and are_within(cells, clues.size)
+    and every cell in cells { clues[cell.row][cell.column] is none }
+}
+
+pub spec fn are_apart(cells: [Cell], others: [Cell]) -> Bool {
+  every cell in cells { not lists(others, cell.row, cell.column) }
 }
 
 pub spec fn lists(cells: [Cell], row: Int, column: Int) -> Bool {

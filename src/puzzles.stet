@@ -89,10 +89,13 @@ pub fn make_puzzle<T: Key + Copy>(
   hidden: [Cell] = [],
 ) -> Puzzle<T> fails Refusal {
   spec symbols = square.symbols
-  claim succeeds == blanking.are_within(pins, symbols.size)
+  claim if hidden.is_empty() { succeeds == blanking.are_within(pins, symbols.size) }
+  claim if succeeds {
+    are_usable(pins, hidden, symbols.size) and can_hide(level, symbols, hidden, square.rows())
+  }
+
   claim if fails refusal {
-    refusal is :pin_outside(pin)
-      and pins.first_where(p => p.row >= symbols.size or p.column >= symbols.size) == pin
+    is_first_puzzle_refusal(refusal, level, symbols, square.rows(), pins, hidden)
   }
 
   claim if fails { identical(rng, old rng) }
@@ -103,6 +106,10 @@ pub fn make_puzzle<T: Key + Copy>(
 
   claim if succeeds {
     every pin in pins { result.clues[pin.row][pin.column] is not none }
+  }
+
+  claim if succeeds {
+    every cell in hidden { result.clues[cell.row][cell.column] is none }
   }
 
   claim if succeeds {
@@ -141,6 +148,9 @@ pub fn make_puzzle<T: Key + Copy>(
 }
 
 fn check_cells(order: Size, pins: [Cell], hidden: [Cell]) fails Refusal {
+  claim succeeds == are_usable(pins, hidden, order)
+  claim if fails refusal { is_first_cell_refusal(refusal, pins, hidden, order) }
+
   if pins.first_where(pin => pin.row >= order or pin.column >= order) is some(pin) {
     fail :pin_outside(pin)
   }
@@ -231,7 +241,7 @@ pub spec fn is_only_solution<T: Key + Copy>(
   }
 }
 
-// What the symbols are makes no difference to these two, so they're defined for numbers.
+// What the symbols are makes no difference to these three, so they're defined for numbers.
 pub spec fn is_easy<T: Exact>(symbols: [T], clues: [List<T?>], solution: [List<T>]) -> Bool {
   definitions.is_easy(clue_numbers(symbols, clues), row_numbers(symbols, solution))
 }
@@ -244,6 +254,16 @@ pub spec fn is_minimal<T: Exact>(
   pins: [Cell],
 ) -> Bool {
   blanking.is_minimal(level, clue_numbers(symbols, clues), row_numbers(symbols, solution), pins)
+}
+
+// Whether any clues at all that leave these cells blank would suit the level.
+pub spec fn can_hide<T: Exact>(
+  level: Level,
+  symbols: [T],
+  hidden: [Cell],
+  solution: [List<T>],
+) -> Bool {
+  blanking.can_hide(level, hidden, row_numbers(symbols, solution))
 }
 
 pub spec fn row_numbers<T: Exact>(symbols: [T], rows: [List<T>]) -> [List<u32>] {
@@ -261,6 +281,52 @@ pub spec fn clue_numbers<T: Exact>(symbols: [T], clues: [List<T?>]) -> [List<u32
 // A symbol's position in the list. For anything else, it's a number that no symbol has.
 pub spec fn number_of<T: Exact>(symbols: [T], symbol: T) -> u32 {
   u32(min(symbols.find(symbol) else max_order, max_order))
+}
+
+// Whether this refusal applies, and none that comes before it in README.md's table does. It doesn't
+// say how many guesses are enough, but only that easy clues need none.
+pub spec fn is_first_puzzle_refusal<T: Exact>(
+  refusal: Refusal,
+  level: Level,
+  symbols: [T],
+  solution: [List<T>],
+  pins: [Cell],
+  hidden: [Cell],
+) -> Bool {
+  if not are_usable(pins, hidden, symbols.size) {
+    return is_first_cell_refusal(refusal, pins, hidden, symbols.size)
+  }
+
+  match refusal {
+    :hidden_not_easy => level is :easy and not can_hide(:easy, symbols, hidden, solution)
+    :hidden_ambiguous => level is :any and not can_hide(:any, symbols, hidden, solution)
+    :hidden_undecided => level is :any and not can_hide(:easy, symbols, hidden, solution)
+    else => false
+  }
+}
+
+// Whether the cells are all in the square, and none is both pinned and hidden.
+pub spec fn are_usable(pins: [Cell], hidden: [Cell], order: Int) -> Bool {
+  blanking.are_within(pins, order)
+    and blanking.are_within(hidden, order)
+    and blanking.are_apart(pins, hidden)
+}
+
+pub spec fn is_first_cell_refusal(
+  refusal: Refusal,
+  pins: [Cell],
+  hidden: [Cell],
+  order: Int,
+) -> Bool {
+  match refusal {
+    :pin_outside(pin) => pins.first_where(p => p.row >= order or p.column >= order) == pin
+    :hidden_outside(cell) => blanking.are_within(pins, order)
+      and hidden.first_where(c => c.row >= order or c.column >= order) == cell
+    :hidden_and_pinned(cell) => blanking.are_within(pins, order)
+      and blanking.are_within(hidden, order)
+      and hidden.first_where(c => pins.has(c)) == cell
+    else => false
+  }
 }
 
 // The rest are for clues what latin.stet's definitions are for rows.

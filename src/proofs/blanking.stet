@@ -1,4 +1,5 @@
-// Why one turn for each cell leaves clues that are minimal.
+// Why one turn for each cell leaves clues that are minimal, and why one check of the hidden cells
+// is enough.
 
 part of blanking
 
@@ -35,6 +36,31 @@ proof fn more_clues_still_suit(
 ) {
   require keeps(more, fewer), is_solution(solution, more)
   claim if suits(level, fewer, solution) { suits(level, more, solution) }
+}
+
+// Whether the clues are the whole solution, but for blanks in just the hidden cells.
+spec fn is_all_but(clues: [List<u32?>], solution: [List<u32>], hidden: [Cell]) -> Bool {
+  is_solution(solution, clues) and every row in 0..clues.size, column in 0..clues.size {
+    (clues[row][column] is none) == lists(hidden, row, column)
+  }
+}
+
+proof fn the_most_clues_decide(
+  level: Level,
+  hidden: [Cell],
+  most: List<List<u32?>>,
+  solution: [List<u32>],
+) {
+  require is_all_but(most, solution, hidden), are_within(hidden, solution.size)
+  claim are_blank(hidden, most)
+  claim can_hide(level, hidden, solution) == suits(level, most, solution)
+  claim if hidden.is_empty() { suits(level, most, solution) }
+
+  prove every clues: List<List<u32?>> {
+    if are_blank(hidden, clues) and suits(level, clues, solution) { suits(level, most, solution) }
+  } by {
+    more_clues_still_suit(level, most, clues, solution)
+  }
 }
 
 proof fn needed_clues_stay_needed(

@@ -61,6 +61,7 @@ pub fn make_clues(
   proof the_most_clues_decide(:easy, hidden, board.cells, solution.rows)
   proof the_most_clues_decide(:any, hidden, board.cells, solution.rows)
   check_start(edit board, edit search, solution, level)
+  proof clues_show_what_can_be_hidden(level, hidden, board.cells, solution.rows)
 
   turns = unpinned_cells(solution.order(), pins, edit rng)
   blank_while_forced(edit board, solution, turns)

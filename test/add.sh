@@ -55,6 +55,17 @@ fn puzzle_clues<T: Key + Copy>(square: latin.Square<T>, level: latin.Level) -> L
   latin.make_puzzle(square, edit rng, level).clues
 }
 
+fn clues_without<T: Key + Copy>(square: latin.Square<T>, level: latin.Level, hidden: [latin.Cell])
+    -> List<List<T?>> fails latin.Refusal {
+  claim if succeeds { latin.is_only_solution(square.symbols, square.rows(), result) }
+  claim if succeeds {
+    every cell in hidden { result[cell.row][cell.column] is none }
+  }
+
+  var rng = random.new(1)
+  latin.make_puzzle(square, edit rng, level, hidden: hidden).clues
+}
+
 fn use_every_call<T: Key + Copy>(symbols: [T]) fails latin.Refusal {
   square = latin.Square.of(symbols, completed_rows(symbols, drawn_rows(symbols).first_items(1)))
   if 1 <= square.order() <= latin.max_counted_order {
@@ -63,7 +74,10 @@ fn use_every_call<T: Key + Copy>(symbols: [T]) fails latin.Refusal {
     _ = square.count_3x3_subsquares()
   }
 
-  for level in latin.Level.all { _ = solved_rows(symbols, puzzle_clues(square, level)) }
+  for level in latin.Level.all {
+    _ = solved_rows(symbols, puzzle_clues(square, level))
+    _ = clues_without(square, level, [latin.Cell { row: 0, column: 0 }])
+  }
 }
 
 fn main() {

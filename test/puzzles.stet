@@ -1,5 +1,5 @@
 // Makes and solves puzzles at their real sizes, as another program would.
-import latin { Level, Puzzle }
+import latin { Cell, Level, Puzzle }
 import random
 
 fn check(holds: Bool, what: Str) {
@@ -9,11 +9,17 @@ fn check(holds: Bool, what: Str) {
 fn numbers(order: Size) -> List<Int> { List.filled_by(order, i => i) }
 
 // Makes a puzzle with the default limit, and checks that solving it gives its square back.
-fn made_and_solved(order: Size, level: Level, seed: Int, time_limit: Duration) -> Puzzle<Int> {
+fn made_and_solved(
+  order: Size,
+  level: Level,
+  seed: Int,
+  time_limit: Duration,
+  hidden: [Cell] = [],
+) -> Puzzle<Int> {
   var rng = random.new(seed)
   square = latin.draw(numbers(order), edit rng).square
   start = Clock.monotonic()
-  puzzle = latin.make_puzzle(square, edit rng, level)
+  puzzle = latin.make_puzzle(square, edit rng, level, hidden: hidden)
   verdict = latin.solve(square.symbols, puzzle.clues)
   check(Clock.monotonic() - start < time_limit, "order {order} to take under {time_limit}")
   check(
@@ -22,7 +28,19 @@ fn made_and_solved(order: Size, level: Level, seed: Int, time_limit: Duration) -
       and only.is_easy == puzzle.is_easy,
     "the puzzle of order {order} from seed {seed} to have its one solution",
   )
+  check(hidden.all(cell => puzzle.clues[cell.row][cell.column] is none), "hidden cells to be blank")
   puzzle
+}
+
+fn top_rows(count: Size, order: Size) -> List<Cell> {
+  List.filled_by(count * order, i => Cell { row: i / order, column: i % order })
+}
+
+fn refusal_for_hiding(hidden: [Cell], order: Size, level: Level) -> latin.Refusal? {
+  var rng = random.new(1)
+  square = latin.complete(numbers(order), [], edit rng).square
+  _ = latin.make_puzzle(square, edit rng, level, hidden: hidden) catch refusal { return refusal }
+  none
 }
 
 fn main() {
@@ -44,5 +62,13 @@ fn main() {
   for order in [30, 65] {
     blanks = List.filled(order, List<Int?>.filled(order, none))
     check(latin.solve(numbers(order), blanks) is :several(_, _), "a blank grid to have several")
+  }
+
+  for level in Level.all { _ = made_and_solved(30, level, 1, 30s, top_rows(1, 30)) }
+
+  for (rows, order) in [(65, 65), (2, 1000)] {
+    hidden = top_rows(rows, order)
+    check(refusal_for_hiding(hidden, order, :easy) is some(:hidden_not_easy), "no easy puzzle")
+    check(refusal_for_hiding(hidden, order, :any) is some(:hidden_ambiguous), "no puzzle at all")
   }
 }

@@ -45,6 +45,16 @@ spec fn is_all_but(clues: [List<u32?>], solution: [List<u32>], hidden: [Cell]) -
   }
 }
 
+proof fn clues_show_what_can_be_hidden(
+  level: Level,
+  hidden: [Cell],
+  clues: List<List<u32?>>,
+  solution: [List<u32>],
+) {
+  require are_blank(hidden, clues), suits(level, clues, solution)
+  claim can_hide(level, hidden, solution)
+}
+
 proof fn the_most_clues_decide(
   level: Level,
   hidden: [Cell],
@@ -52,8 +62,7 @@ proof fn the_most_clues_decide(
   solution: [List<u32>],
 ) {
   require is_all_but(most, solution, hidden), are_within(hidden, solution.size)
-  claim are_blank(hidden, most)
-  claim can_hide(level, hidden, solution) == suits(level, most, solution)
+  claim if can_hide(level, hidden, solution) { suits(level, most, solution) }
   claim if hidden.is_empty() { suits(level, most, solution) }
 
   prove every clues: List<List<u32?>> {

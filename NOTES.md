@@ -2,7 +2,7 @@
 
 ## Open questions
 1. What if the hidden cells leave no puzzle? The ticket doesn't say. Hiding two whole rows, or a 2 by 2 subsquare, allows a second solution whatever else is shown, so no answer could keep both rule 11 and rule 16. Such a call is refused, after the ticket's own refusals. So is one at level easy whose hidden cells leave no easy clues, and one at level any whose limit is too low to show that there's one solution.
-2. Is this a fair reading of rule 10? Those three refusals come from solving the square that I passed, with its hidden cells blank. They take about as long as `solve` would, and at level any that grows with the limit that I passed too. Refusing without a search would be quicker, but would turn away hidden cells that leave a good puzzle at level any.
+2. May those three refusals be an exception to rule 10? They come from solving the square that I passed with its hidden cells blank, which rule 11 calls for. With a few hidden cells, their time follows the size of that square. With many, it grows faster, as `solve`'s does, and at level any it's `max_guesses` that bounds it. The only quicker way is to refuse unchecked, which would turn away hidden cells that leave a good puzzle.
 
 ## Rules that must always hold
 1. Every square that I get has each of my symbols exactly once in every row and every column. I never see a flawed grid.
@@ -14,7 +14,7 @@
 7. I can make the walk longer, but never shorter.
 8. A call that's refused uses no random numbers, and gives the first refusal that applies in README.md's table.
 9. No call hangs, and none panics unless I break its `require` or pass a number outside a parameter's type.
-10. A refusal takes time in proportion to what I passed, and not to the square that I asked for.
+10. A refusal takes time in proportion to what I passed, and not to the square that I asked for. See question 2 for hidden cells that leave no puzzle.
 11. A puzzle's clues have exactly one solution, the square that I gave, whatever the level, pins, limit or random numbers. Pinned cells stay as clues.
 12. A verdict is never wrong, and every square in it is Latin and keeps all my clues.
 13. What's called easy or minimal is so.
@@ -34,5 +34,3 @@
 - Every symbol that's tried in a blank that isn't forced counts as a guess, even the last one left to try there.
 - Clues have no solution, with no guess needed, if filling forced blanks leaves a blank that no symbol fits, or a row or column with no place for a symbol that it lacks.
 - Where level easy gives a puzzle, the clues at level any are some or all of its clues for the same seed. With a limit of 0 they're the same.
-- Whether hidden cells are refused never depends on the random numbers.
-- Level easy makes no guesses, so it refuses hidden cells that allow a second solution just as it does any others that leave no easy clues.

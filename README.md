@@ -34,7 +34,7 @@ demo/main.stet is a longer example, which `stet run demo/main.stet` builds and r
 | `complete(symbols, rows, edit rng)` | A Sample with your rows on top and the rest from random matching, labeled `:not_uniform` |
 | `Square.of(symbols, rows)` | A Square that you already have, once it's been checked |
 | `solve(symbols, clues, max_guesses: 100_000)` | A Verdict on a grid of symbols and blanks |
-| `make_puzzle(square, edit rng, level, pins: [], max_guesses: 100_000)` | A Puzzle whose only solution is your square |
+| `make_puzzle(square, edit rng, level, pins: [], max_guesses: 100_000, hidden: [])` | A Puzzle whose only solution is your square |
 | `sample.square`, `sample.distribution` | The Square, and its label |
 | `square.rows()`, `at(row, column)`, `order()`, `symbols` | Its contents. The order is the number of symbols |
 | `square.count_2x2_subsquares()`, `count_3x3_subsquares()` | How many sets of k rows and k columns hold just k symbols |
@@ -49,6 +49,11 @@ A symbol can be anything that you can copy and use as a Map's key, such as an in
 | `:clash(cells)` | Each of these cells matches another in its row or column. Blanks never clash |
 | `:too_few_rows` | `Square.of` or `solve` was given fewer rows than symbols |
 | `:pin_outside(cell)` | This is the first of `make_puzzle`'s pins that isn't in the square |
+| `:hidden_outside(cell)` | This is the first of its hidden cells that isn't in the square |
+| `:hidden_and_pinned(cell)` | This is the first of its hidden cells that's also pinned |
+| `:hidden_not_easy` | At level easy, the clues aren't easy even with every cell shown but the hidden ones |
+| `:hidden_ambiguous` | At level any, a search found that those clues have a second solution |
+| `:hidden_undecided` | At level any, that search needs more than `max_guesses` guesses |
 
 ## Puzzles
 This is from demo/puzzle.stet, which goes on to solve the puzzle.
@@ -78,14 +83,14 @@ C E . . .
 | `:several(first, second)` | These are two different solutions, and there may be more |
 | `:undecided` | It needs more than `max_guesses` guesses |
 
-A Puzzle has `clues`, which `solve` accepts as they are, `solution`, `is_easy` and `is_known_minimal`. The random numbers choose which clues go, and pinned cells always stay. Neither call's result is uniform, or labeled so.
+A Puzzle has `clues`, which `solve` accepts as they are, `solution`, `is_easy` and `is_known_minimal`. The random numbers choose which clues go, pinned cells always stay, and hidden cells are always blank. Neither call's result is uniform, or labeled so.
 
 | Level | The clues | They're minimal if blanking any one that isn't pinned would |
 |-|-|-|
 | `:easy` | Are easy, and always minimal | Make them not easy |
 | `:any` | Need not be easy | Allow a second solution |
 
-Level any starts from level easy's clues and blanks more, so small puzzles often stay easy: 82% did at order 9, and 41% at order 12. If the limit leaves a clue unsettled, that clue stays, and `is_known_minimal` is false.
+Level any starts from level easy's clues, if there are any, and blanks more, so small puzzles often stay easy: 82% did at order 9, and 41% at order 12. If the limit leaves a clue unsettled, that clue stays, and `is_known_minimal` is false.
 
 `max_guesses` is for the whole call, and can be any Int from 0 up. Easy clues and level easy need none. Raising it never changes a verdict that was decided.
 
@@ -100,6 +105,34 @@ These are median times for drawn squares, with the default limit.
 | 100 | 17 s | 33 s | 0 of 1 | 9 ms |
 
 The slowest puzzle of order 12 took 8 ms to make. At order 30, scattered clues are hardest to solve when about three fifths of the cells are given. A few of those used up the limit, which took 1.7 s.
+
+### Hiding a word
+To have the solver uncover a word, supply it as the top row, and hide that row. This is from demo/word.stet.
+
+```stet
+var rng = random.new(2027)
+word = "PLANETS".char_list()
+square = latin.complete(word, [word], edit rng).square
+
+top_row = List.filled_by(word.size, column => latin.Cell { row: 0, column })
+puzzle = latin.make_puzzle(square, edit rng, :easy, hidden: top_row)
+for row in puzzle.clues { Console.print(row.map(clue => "{clue else '.'}").join(" ")) }
+```
+```
+. . . . . . .
+. . P . S . .
+. P . T . N E
+. A . . T . .
+A S . E . . .
+. T E . . P .
+S . L . . E .
+```
+
+`puzzle.solution` still shows the hidden cells. Repeats and the order of your list make no difference to the puzzle.
+
+One row or one column can always be hidden, but some cells can't all be. A solver could swap two hidden rows, or the two symbols of a hidden 2 by 2 subsquare. So `make_puzzle` first solves your square with just the hidden cells blank, and refuses if that doesn't suit the level. Another seed won't help, so hide fewer cells or use another square. After `:hidden_not_easy`, level any may work, and after `:hidden_undecided`, a higher limit may.
+
+That check takes about as long as `solve` would, and its guesses count against `max_guesses`. At level any, two hidden rows of order 1,000 are refused in 0.5 s, and a wholly hidden square of order 200 in 18 s.
 
 ## Judging the mixing
 The longer the walk, the closer every square comes to being equally likely, but nobody has proved how long is enough. `draw` takes `standard_steps(order)` steps from square to square, which is over five times what it took to lose all measured trace of the starting square, at orders from 31 to 1,024. To walk further, pass `extra_steps`.
@@ -121,18 +154,19 @@ The odds above are for ideal random numbers. `random.new` has 2^64 seeds, and fr
 These hold whatever the random numbers are.
 - Every square has each of your symbols exactly once in every row and column. The walk's flawed grids never escape.
 - Rows that can be completed come back completed. `complete` and `Square.of` keep your rows unchanged.
-- Input is refused exactly when the table above calls for it, with the first refusal that applies. A clash lists every clashing cell, once and in reading order, and no other.
+- Input is refused exactly when the table above calls for it, with the first refusal that applies, except that `:hidden_undecided` is only proved to come at level any, for hidden cells that leave no easy clues. A clash lists every clashing cell, once and in reading order, and no other.
 - A refused call leaves your generator as it was.
 - `draw` takes exactly `standard_steps(order) + extra_steps` steps, all on one walk, and returns what it gets by shuffling the square where that ends. From order 2 up, each step makes at least one move.
 - `draw` labels its result as approximately uniform, and `complete` never does.
 - Both counts of subsquares are what you'd get by trying every set of rows and columns of `square.rows()`.
 - A verdict is never wrong: there's no solution, there's just the one, or the two differ. Every square in it is Latin and keeps all your clues. Easy clues are solved whatever the limit is.
-- A puzzle's clues have exactly one solution, which is your square, whatever the level, pins or limit. Pinned cells stay, and `solve` accepts the clues.
+- A puzzle's clues have exactly one solution, which is your square, whatever the level, pins, hidden cells or limit. Pinned cells stay, hidden cells are blank, and `solve` accepts the clues.
+- After `:hidden_not_easy` or `:hidden_ambiguous`, no clues at all would suit the level and leave those cells blank.
 - Clues are called easy exactly when they are. A puzzle that's known to be minimal is minimal, and one at level easy is always both.
 - Every call ends, and none panics, so a program that says `must not panic` and `must terminate` can use the package.
 
 Where the proofs stop:
-- They're checked with Int as the type of symbol. With Char and Text, test/add.sh proves that calls end and don't panic, that `draw` and `complete` give Latin squares for all the input that they should, that `complete` keeps your rows or gives the right refusal, that `solve` is right about a refusal or a single solution, and that a puzzle's only solution is your square. The rest is tested.
+- They're checked with Int as the type of symbol. With Char and Text, test/add.sh proves that calls end and don't panic, that `draw` and `complete` give Latin squares for all the input that they should, that `complete` keeps your rows or gives the right refusal, that `solve` is right about a refusal or a single solution, and that a puzzle's only solution is your square and its hidden cells are blank. The rest is tested.
 - They take easy to mean that, whichever of the solution's cells you add to the clues, some blank is forced until none is left. That this is the same as filling forced blanks over and over is tested.
 - They say nothing of how long a call takes, or of running out of memory.
 - Some things are up to you. They're checked at run time, and panic if they're wrong: `at` needs a cell inside the square, `extra_steps` and a Cell's row and column have to be from 0 to 2^56, `max_guesses` can't be negative, the counts need an order of at most `max_counted_order` (2,097,151), and `standard_steps` one from 0 to 2^48.
@@ -142,9 +176,11 @@ Where the proofs stop:
 - That the shuffle only reorders rows, columns and symbols.
 - That every completion can come up, at orders up to 5.
 - That clues that aren't easy get a verdict other than `:undecided`, and that puzzles at level any are known to be minimal, when the limit allows. Verdicts are compared with a plain solver's, on all the clues of orders 0 to 3 and on random ones up to order 7.
+- That hidden cells that leave no easy clues get a puzzle or `:hidden_ambiguous` at level any, when the limit allows. Refusals are compared with the plain solver's, for every set of cells of a square of order 3 and for random ones up to order 7.
+- That a whole row or column can be hidden.
 - That guesses are counted rightly against the limit, and that raising it changes no decided verdict.
-- That a seed repeats its puzzle, and that all 27 minimal puzzles of a square of order 3 come up.
-- That a refusal's time follows the size of your input. Each kind but `:pin_outside` is tried with 500,000 symbols.
+- That a seed repeats its puzzle, whatever the order of the hidden cells or their repeats, that with none hidden it gives the puzzle that it always did, and that all 27 minimal puzzles of a square of order 3 come up.
+- That a refusal's time follows the size of your input. Each kind that's about symbols, rows or clues is tried with 500,000 symbols, and `:hidden_and_pinned` with 500,000 pins and as many hidden cells. The table's last three can take longer, since they come from solving.
 - The messages.
 
 A random search could in theory go on forever. So a step of the walk finishes without random numbers after `1000 * order` moves, and so does a search in the matching after `100 * order^2` picks. The proofs cover those endings. That they're too rare to affect the odds is only measured: in hundreds of millions of searches, none used a thirtieth of its limit.

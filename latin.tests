@@ -689,6 +689,21 @@ test "README.md's puzzle is the same with no list of hidden cells, and with an e
   expect text_of_clues(puzzle) == "D.B../...D./CE.../....E/....A"
 }
 
+test "any one row or column can be hidden" (seed: Int) {
+  var rng = random.new(seed)
+  order = 1 + rng.below(8)
+  square = draw(letters(order), edit rng).square
+  line = rng.below(order)
+  hidden = if each(false, true) {
+    List.filled_by(order, column => Cell { row: line, column })
+  } else {
+    List.filled_by(order, row => Cell { row, column: line })
+  }
+
+  puzzle = make_puzzle(square, edit rng, each(Level.all), hidden: hidden)
+  expect hidden.all(cell => puzzle.clues[cell.row][cell.column] is none)
+}
+
 test "the one cell of the smallest square can be hidden" {
   var rng = random.new(1)
   puzzle = make_puzzle(square_of("A"), edit rng, each(Level.all), hidden: top_row(1))

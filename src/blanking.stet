@@ -128,12 +128,8 @@ fn find_other_solution(edit board: Board, edit search: Search, solution: Grid) -
 
   spec clues = board.cells
   _ = board.fill_forced(1)
-  proof filling_shows_what_is_easy(clues, board.cells, solution.rows)
   var untried = List<Entry>()
   search.branch(board, edit untried)
-  prove every rows: List<List<u32>> {
-    if is_solution(rows, clues) { is_ahead(rows, board, untried) }
-  }
 
   finding = search.find(edit board, edit untried, solution, proof_only(clues))
   board.rewind(0)

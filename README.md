@@ -154,22 +154,27 @@ The odds above are for ideal random numbers. `random.new` has 2^64 seeds, and fr
 These hold whatever the random numbers are.
 - Every square has each of your symbols exactly once in every row and column. The walk's flawed grids never escape.
 - Rows that can be completed come back completed. `complete` and `Square.of` keep your rows unchanged.
-- Input is refused exactly when the table above calls for it, with the first refusal that applies, except that `:hidden_undecided` is only proved to come at level any, for hidden cells that leave no easy clues. A clash lists every clashing cell, once and in reading order, and no other.
+- Input is refused exactly when the table of refusals calls for it, with the first refusal that applies. For `:hidden_undecided`, see below. A clash lists every clashing cell, once and in reading order, and no other.
 - A refused call leaves your generator as it was.
-- `draw` takes exactly `standard_steps(order) + extra_steps` steps, all on one walk, and returns what it gets by shuffling the square where that ends. From order 2 up, each step makes at least one move.
+- `draw` takes exactly `standard_steps(order) + extra_steps` steps on one walk, and then shuffles the square that it has reached. From order 2 up, each step makes at least one move.
 - `draw` labels its result as approximately uniform, and `complete` never does.
 - Both counts of subsquares are what you'd get by trying every set of rows and columns of `square.rows()`.
-- A verdict is never wrong: there's no solution, there's just the one, or the two differ. Every square in it is Latin and keeps all your clues. Easy clues are solved whatever the limit is.
-- A puzzle's clues have exactly one solution, which is your square, whatever the level, pins, hidden cells or limit. Pinned cells stay, hidden cells are blank, and `solve` accepts the clues.
-- After `:hidden_not_easy` or `:hidden_ambiguous`, no clues at all would suit the level and leave those cells blank.
-- Clues are called easy exactly when they are. A puzzle that's known to be minimal is minimal, and one at level easy is always both.
-- Every call ends, and none panics, so a program that says `must not panic` and `must terminate` can use the package.
+- When `solve` gives `:no_solution`, `:one` or `:several`, it's right. Every square that it gives is Latin and keeps all your clues. Easy clues are solved whatever the limit is.
+- A puzzle's clues have exactly one solution, which is your square, whatever the level, pins, hidden cells or limit. Pinned cells stay, hidden cells are blank, and `solve` never refuses the clues.
+- After `:hidden_not_easy`, no easy puzzle for your square leaves those cells blank. After `:hidden_ambiguous`, no puzzle for it does.
+- Clues are called easy exactly when they are. If `is_known_minimal` is true, the puzzle is minimal. A puzzle at level easy is always easy and known to be minimal.
+- Every call ends, and none panics if you keep to the ranges below. So a program that says `must not panic` and `must terminate` can use the package.
 
 Where the proofs stop:
-- They're checked with Int as the type of symbol. With Char and Text, test/add.sh proves that calls end and don't panic, that `draw` and `complete` give Latin squares for all the input that they should, that `complete` keeps your rows or gives the right refusal, that `solve` is right about a refusal or a single solution, and that a puzzle's only solution is your square and its hidden cells are blank. The rest is tested.
-- They take easy to mean that, whichever of the solution's cells you add to the clues, some blank is forced until none is left. That this is the same as filling forced blanks over and over is tested.
+- They don't count guesses, so they don't show that a call gives up only when `max_guesses` runs out. That's only tested, for `:undecided`, `:hidden_undecided` and a false `is_known_minimal`. It is proved that `:hidden_undecided` comes only at level any, and only if no easy puzzle leaves those cells blank.
+- They're checked with Int as the type of symbol. With Char and Text, test/add.sh proves just these, and the rest is tested:
+  - Calls end and don't panic.
+  - `draw` and `complete` give Latin squares for all the input that they should, and `complete` keeps your rows or gives the right refusal.
+  - `solve` is right about a refusal or a single solution.
+  - A puzzle's only solution is your square, and its hidden cells are blank.
+- They define easy in another way: whichever of the solution's cells you add to the clues, either some blank is forced or no blank is left. That this is the same as filling forced blanks over and over is tested.
 - They say nothing of how long a call takes, or of running out of memory.
-- Some things are up to you. They're checked at run time, and panic if they're wrong: `at` needs a cell inside the square, `extra_steps` and a Cell's row and column have to be from 0 to 2^56, `max_guesses` can't be negative, the counts need an order of at most `max_counted_order` (2,097,151), and `standard_steps` one from 0 to 2^48.
+- Some ranges are checked at run time, and a call panics if you go outside them: `at` needs a cell inside the square, `extra_steps` and a Cell's row and column have to be from 0 to 2^56, `max_guesses` can't be negative, the counts need an order of at most `max_counted_order` (2,097,151), and `standard_steps` one from 0 to 2^48.
 
 ## What's only tested
 - That draws are close to uniform. They're compared with all the squares of orders 2 to 4, and with the exact spread of subsquare counts at orders 5 and 6. Moves are compared with the paper's definition.

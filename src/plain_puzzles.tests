@@ -97,6 +97,17 @@ pub fn with_cell(clues: Clues, row: Int, column: Int, cell: u32?) -> Clues {
   changed
 }
 
+pub fn transposed(clues: Clues) -> Clues {
+  List.filled_by(clues.size, column => clues.map(row => row[column]))
+}
+
+// Row s of the result says which row has the symbol s, in each column.
+pub fn with_symbols_as_rows(clues: Clues) -> Clues {
+  List.filled_by(clues.size, symbol => {
+    transposed(clues).map(column => column.find(u32(symbol)).map(row => u32(row)))
+  })
+}
+
 test "each way of being forced counts" {
   expect is_forced(clues_of("AB./.../..."), 0, 2, 2)
   expect is_forced(clues_of(".../A../.A."), 0, 2, 0)

@@ -1,4 +1,4 @@
-import random
+import random { Rng }
 import ./completion
 import ./plain { is_latin_square, numbers }
 import ./plain_puzzles { Clues, clues_of, scattered_clues, solutions, some_of }
@@ -73,6 +73,32 @@ test guesses_needed {
   clues_of("A./.B")               => 0
   clues_of("../..")               => 2
   clues_of("..CD/..DC/CDAB/DCBA") => 2
+}
+
+// Blanks a few rows of a random square, anywhere in it, but for up to three clues.
+fn few_blank_rows(order: Size, edit rng: Rng) -> Clues {
+  rows = completion.complete([], order, edit rng).rows
+  var clues = some_of(rows, 1.0, edit rng)
+  blank_rows = grid.permutation(order, edit rng).first_items(3 + rng.below(2))
+  for row in blank_rows { clues[row].fill(none) }
+  for _ in 0..rng.below(4) {
+    (row, column) = (blank_rows[rng.below(blank_rows.size)], rng.below(order))
+    clues[row][column] = rows[row][column]
+  }
+
+  clues
+}
+
+test "blanks in a few columns or symbols need just the guesses that they would in rows" (
+  seed: Int,
+) {
+  var rng = random.new(seed)
+  clues = few_blank_rows(14 + rng.below(6), edit rng)
+  needed = guesses_needed(clues)
+  for same_problem in [plain_puzzles.transposed(clues), plain_puzzles.with_symbols_as_rows(clues)] {
+    expect solve(same_problem, needed) is :several(_, _)
+    expect needed == 0 or solve(same_problem, needed - 1) is :undecided
+  }
 }
 
 // Three blanks in the top row can each hold only A or B, and every need has two ways or more.

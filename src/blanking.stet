@@ -78,7 +78,7 @@ fn board_without(solution: Grid, hidden: [Cell]) -> Board {
   proved require are_within(hidden, solution.rows.size)
   claim result.is_no_deeper_than(0) and is_all_but(result.cells, solution.rows, hidden)
 
-  var board = Board.new(solution.rows.map(row => row.map(symbol => some(symbol))))
+  var board = Board.new(solution.as_clues())
   for done, cell in hidden {
     invariant board.is_no_deeper_than(0) and is_all_but(board.cells, solution.rows, hidden[..done])
 

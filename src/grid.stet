@@ -18,6 +18,9 @@ pub fn Grid.new(take rows: List<List<u32>>) -> Grid {
 
 pub fn Grid.order(self) -> Size { @rows.size }
 
+// The grid as clues that have no blank.
+pub fn Grid.as_clues(self) -> List<List<u32?>> { @rows.map(row => row.map(symbol => some(symbol))) }
+
 // Returns the grid with its rows, its columns and its symbols each put in a random order.
 pub fn Grid.shuffled(self, edit rng: Rng) -> Grid {
   claim result.order() == @order()

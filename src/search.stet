@@ -8,7 +8,8 @@ import ./clues {
   is_square, keeps,
 }
 import ./grid { Grid, is_latin }
-import ./needs { Entry, Kind, Need }
+import ./needs { Entry, Kind, Need, Tally }
+import ./views { View }
 
 pub type GuessLimit = Int where it >= 0
 
@@ -48,20 +49,71 @@ pub fn solve(take clues: List<List<u32?>>, max_guesses: GuessLimit) -> Verdict {
     :stuck => {}
   }
 
+  solve_turned(board, max_guesses)
+    else solve_by_guessing(edit board, max_guesses, proof_only(given))
+}
+
+// Where needs are equally good, the search works along a row. That suits blanks in a few rows, but
+// blanks in a few columns or symbols can take a thousand times the guesses. So this solves those as
+// rows, and returns none for any others.
+pub fn solve_turned(board: Board, max_guesses: GuessLimit) -> Verdict? {
+  proved require not is_full(board.cells)
+  claim if result is some(verdict) { is_right_if_not_easy(verdict, board.cells) }
+
+  view = try narrow_view(board)
+  var turned = Board.new(view.turn_clues(board.cells))
+  spec clues = turned.cells
+  proof views.turning_is_mutual(view, clues, board.cells)
+  proof views.turning_keeps_it_full(view, board.cells, clues)
+  proof views.turning_keeps_solutions(view, clues, board.cells)
+  proof views.turning_keeps_solutions(view, board.cells, clues)
+  match solve_by_guessing(edit turned, max_guesses, proof_only(clues)) {
+    :no_solution => :no_solution
+    :one(grid, _) => :one(view.turn_grid(grid), false)
+    :several(a, b) => :several(view.turn_grid(a), view.turn_grid(b))
+    :undecided => :undecided
+  }
+}
+
+// The view that puts the blanks in the fewest rows, if that's at most half as many as they're in
+// now. Scattered blanks would gain nothing by turning.
+fn narrow_view(board: Board) -> View? {
+  rows = count_open_lines(board.needs.cells)
+  columns = count_open_lines(board.needs.columns)
+  symbols = count_open_lines(board.needs.rows)
+  if min(columns, symbols) > rows / 2 { return none }
+  if columns <= symbols { :columns } else { :symbols }
+}
+
+fn count_open_lines(tally: Tally) -> Int { tally.is_open.count(line => line.has(true)) }
+
+// Looks for two solutions of the clues, from a board that has lost none of them.
+fn solve_by_guessing(
+  edit board: Board,
+  max_guesses: GuessLimit,
+  clues: ProofOnly<List<List<u32?>>>,
+) -> Verdict {
+  proved require board.has_clues(clues) and board.is_no_deeper_than(1) and not is_full(board.cells)
+  proved require every rows: List<List<u32>> {
+    if is_solution(rows, clues) { is_solution(rows, board.cells) }
+  }
+
+  claim is_right_if_not_easy(result, clues)
+
   var search = Search.new(board.order(), max_guesses)
   var untried = List<Entry>()
   search.branch(board, edit untried)
   prove every rows: List<List<u32>> {
-    if is_solution(rows, given) { is_ahead(rows, board, untried) }
+    if is_solution(rows, clues) { is_ahead(rows, board, untried) }
   }
 
-  first = match search.find(edit board, edit untried, none, proof_only(given)) {
+  first = match search.find(edit board, edit untried, none, clues) {
     :found(grid) => grid
     :no_more => return :no_solution
     :out_of_guesses => return :undecided
   }
 
-  match search.find(edit board, edit untried, first, proof_only(given)) {
+  match search.find(edit board, edit untried, first, clues) {
     :found(second) => :several(first, second)
     :no_more => :one(first, false)
     :out_of_guesses => :undecided
@@ -220,6 +272,16 @@ fn Search.choose_need(self, board: Board) -> Need {
 }
 
 // The claims above are written in terms of these definitions, which are never compiled.
+
+// Whether this is a true verdict on clues that aren't easy.
+pub spec fn is_right_if_not_easy(verdict: Verdict, clues: [List<u32?>]) -> Bool {
+  match verdict {
+    :no_solution => has_no_solution(clues)
+    :one(grid, is_called_easy) => is_only_solution(grid.rows, clues) and not is_called_easy
+    :several(a, b) => is_solution(a.rows, clues) and is_solution(b.rows, clues) and a.rows != b.rows
+    :undecided => true
+  }
+}
 
 pub spec fn Search.has_order(self, order: Int) -> Bool {
   every kind in 0..3 { is_square(@weights[kind], order) }

@@ -107,3 +107,16 @@ test "clues can need guesses to show that they have no solution" {
   expect solve(clues, 0) is :undecided
   expect solve(clues, 100_000) is :no_solution
 }
+
+// A wrong symbol among the blanks can leave any number of solutions.
+test "blanks in a few columns or symbols get the right verdict" (seed: Int) {
+  var rng = random.new(seed)
+  var clues = few_blank_rows(8, edit rng)
+  for _ in 0..rng.below(60) {
+    (row, column, symbol) = (rng.below(8), rng.below(8), u32(rng.below(8)))
+    if plain_puzzles.fits(clues, row, column, symbol) { clues[row][column] = symbol }
+  }
+
+  expect_right_verdict(plain_puzzles.transposed(clues))
+  expect_right_verdict(plain_puzzles.with_symbols_as_rows(clues))
+}

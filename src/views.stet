@@ -1,0 +1,91 @@
+// Turns a square, so that its columns or its symbols become its rows.
+//
+// Row, column and symbol play the same part in a Latin square, so exchanging two of them in every
+// entry gives another, which is called a conjugate. Turning it the same way again gives it back.
+
+part proofs/views
+
+import ./clues {
+  are_clues, comes_before, holds, is_full, is_solution, is_square, lines_have_every_symbol,
+}
+import ./grid { Grid, is_latin, max_order }
+import ./needs { Entry }
+
+// Which lines of the square are seen as its rows.
+pub type View = rows | columns | symbols
+
+pub fn View.turn(self, entry: Entry) -> Entry {
+  match self {
+    :rows => entry
+    :columns => Entry { ..entry, row: entry.column, column: entry.row }
+    :symbols => Entry { ..entry, row: entry.symbol, symbol: entry.row }
+  }
+}
+
+pub fn View.turn_clues(self, clues: [List<u32?>]) -> List<List<u32?>> {
+  proved require are_clues(clues)
+  claim are_clues(result) and @are_turned(result, clues)
+
+  order = clues.size
+  var turned = List.filled(order, List<u32?>.filled(order, none))
+  for row in 0..order {
+    invariant @are_turned_before(turned, clues, row, 0)
+
+    for column in 0..order {
+      invariant @are_turned_before(turned, clues, row, column)
+
+      symbol = clues[row][column] else continue
+      entry = @turn(Entry { row, column, symbol })
+      turned[entry.row][entry.column] = u32(entry.symbol)
+    }
+  }
+
+  turned
+}
+
+pub fn View.turn_grid(self, grid: Grid) -> Grid {
+  claim result.rows == @turned_rows(grid.rows)
+
+  clues = grid.as_clues()
+  turned = @turn_clues(clues)
+  proof turning_keeps_it_full(self, turned, clues)
+  proof turning_keeps_solutions(self, turned, clues)
+  Grid.new(turned.map(row => row.filter_map(cell => cell)))
+}
+
+// The claims above are written in terms of these definitions, which are never compiled.
+
+// Whether the clues, seen this way, have this symbol in this cell.
+pub spec fn View.sees(self, clues: [List<u32?>], row: Int, column: Int, symbol: Int) -> Bool {
+  match self {
+    :rows => holds(clues, row, column, symbol)
+    :columns => holds(clues, column, row, symbol)
+    :symbols => holds(clues, symbol, column, row)
+  }
+}
+
+pub spec fn View.are_turned(self, turned: [List<u32?>], clues: [List<u32?>]) -> Bool {
+  order = clues.size
+  is_square(clues, order)
+    and is_square(turned, order)
+    and every row in 0..order, column in 0..order, symbol in 0..order {
+      holds(turned, row, column, symbol) == @sees(clues, row, column, symbol)
+    }
+}
+
+pub spec fn View.turned_rows(self, rows: [List<u32>]) -> [List<u32>] {
+  lines = range_list(0, rows.size)
+  lines.map(row => lines.map(column => @turned_cell(rows, row, column)))
+}
+
+pub spec fn View.turned_cell(self, rows: [List<u32>], row: Int, column: Int) -> u32 {
+  if not (is_square(rows, rows.size) and 0 <= row < rows.size and 0 <= column < rows.size) {
+    return 0
+  }
+
+  match self {
+    :rows => rows[row][column]
+    :columns => rows[column][row]
+    :symbols => u32(min(rows.find_where(line => line[column] == row) else 0, max_order))
+  }
+}

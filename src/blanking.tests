@@ -1,6 +1,7 @@
 import random
 import ./completion
 import ./plain_puzzles { Clues, solutions }
+import ./views { View }
 
 fn random_pins(order: Size, edit rng: Rng) -> List<Cell> {
   var pins = List<Cell>()
@@ -216,4 +217,73 @@ test "checking the hidden cells takes the guesses that solving would, out of the
       expect blanked.clues == if is_forced { rest } else { shown }
     }
   }
+}
+
+// Returns a square of order 24, and all of its cells but for some in the first four columns.
+fn narrow_start(share_shown: F64, edit rng: Rng) -> (Grid, Clues) {
+  solution = completion.complete([], 24, edit rng)
+  var shown = solution.as_clues()
+  for edit row in shown {
+    for column in 0..4 {
+      if not rng.chance(share_shown) { row[column] = none }
+    }
+  }
+
+  (solution, shown)
+}
+
+test "hidden cells in a few columns or symbols are refused with the guesses that solving needs" (
+  seed: Int,
+) {
+  var rng = random.new(seed)
+  (square, in_columns) = narrow_start(0.15, edit rng)
+  (solution, shown) = if each(false, true) {
+    (square, in_columns)
+  } else {
+    turned = View.symbols.turn_clues(View.columns.turn_clues(in_columns))
+    (View.symbols.turn_grid(View.columns.turn_grid(square)), turned)
+  }
+
+  var limit = 0
+  while search.solve(shown, limit) is :undecided { limit += 1 }
+
+  if search.solve(shown, limit) is :several(_, _) {
+    expect make_clues(solution, :any, [], blanks_of(shown), limit, edit rng) fails :ambiguous
+  }
+}
+
+// Hides cells in a few columns that leave one solution but no easy clues, and pins the other
+// columns. Gives the lowest limit that makes a puzzle, the lowest that settles it, and the clues
+// that stay.
+fn narrow_puzzle(seed: Int) -> Text {
+  var rng = random.new(seed)
+  loop {
+    (solution, shown) = narrow_start(0.2, edit rng)
+    if search.solve(shown, 100_000) is not :one(_, false) { continue }
+
+    pins = unpinned_cells(24, [], edit rng).filter(cell => cell.column >= 4)
+    var refused = 0
+    for limit in 0..100_000 {
+      var same_rng = copy rng
+      blanked = make_clues(solution, :any, pins, blanks_of(shown), limit, edit same_rng) catch _ {
+        refused += 1
+        continue
+      }
+
+      if blanked.is_known_minimal {
+        kept = blanked.clues.map(row => row[..4].count(clue => clue is not none))
+        return "{refused} {limit} {kept.map(count => "{count}").join("")}"
+      }
+    }
+  }
+}
+
+// These were recorded before any clues were turned.
+test narrow_puzzle {
+  1 => "2 84 010001102010100020011111"
+  2 => "4 119 001010010110002112111110"
+  3 => "2 104 000111010111101101101011"
+  4 => "4 94 100100021110101110201200"
+  5 => "2 78 010010010001102001201112"
+  6 => "2 87 210111010111102011001200"
 }

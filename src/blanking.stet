@@ -14,7 +14,7 @@ import ./clues {
 }
 import ./grid { Grid }
 import ./needs { Entry, Need }
-import ./search { Finding, GuessLimit, Search, is_ahead }
+import ./search { Finding, GuessLimit, Search, is_ahead, solve_turned }
 
 pub data Blanked { clues: List<List<u32?>>, is_easy: Bool, is_known_minimal: Bool }
 
@@ -118,6 +118,9 @@ fn check_start(edit board: Board, edit search: Search, solution: Grid, level: Le
 
 // Searches as `solve` would, but passes over the solution that's known. It leaves the board as it
 // was.
+//
+// A seed's puzzle depends on the guesses and the weights that this leaves. So a search of turned
+// clues has guesses of its own, and only counts if it finds a second solution.
 fn find_other_solution(edit board: Board, edit search: Search, solution: Grid) -> Finding {
   proved require board.is_no_deeper_than(0) and is_solution(solution.rows, board.cells)
   proved require search.has_order(board.cells.size) and not is_easy(board.cells, solution.rows)
@@ -128,6 +131,11 @@ fn find_other_solution(edit board: Board, edit search: Search, solution: Grid) -
 
   spec clues = board.cells
   _ = board.fill_forced(1)
+  if solve_turned(board, search.guesses_left) is some(:several(a, b)) {
+    board.rewind(0)
+    return :found(if a == solution { b } else { a })
+  }
+
   var untried = List<Entry>()
   search.branch(board, edit untried)
 

@@ -122,7 +122,7 @@ fn solve_by_guessing(
 
 // What all the searching in one call shares.
 pub type Search {
-  guesses_left: GuessLimit,
+  pub readonly guesses_left: GuessLimit,
   weights: [List<List<F64>>; 3],  // For each need, one more than the times it has been a dead end.
 }
 

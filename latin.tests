@@ -329,6 +329,11 @@ test verdict_of {
   "A../.B.", 100_000                       => "there are fewer rows than symbols"
   "A.A/...", 100_000                       => "these cells clash: row 0, column 0; row 0, column 2"
   "A../.Z./...", 100_000                   => "row 1, column 1 isn't one of the symbols"
+  "../..", 0                               => "AB/BA and BA/AB"
+  ".../BCA/...", 0                         => "ABC/BCA/CAB and CAB/BCA/ABC"
+  "A../B../C..", 0                         => "ABC/BCA/CAB and ACB/BAC/CBA"
+  "ABC/BCA/...", 0                         => "ABC/BCA/CAB, easy"
+  "ABA/.../...", 0                         => "these cells clash: row 0, column 0; row 0, column 2"
 }
 
 test "with no symbols and no rows, the one solution is the empty square" {

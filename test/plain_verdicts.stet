@@ -1,4 +1,4 @@
-// Times clues whose blanks lie in a few rows, columns or symbols of a large square.
+// Times large clues whose verdict is plain, as their blanks are whole lines, or nearly.
 import latin { Cell, Square }
 import random
 
@@ -11,6 +11,11 @@ fn check(holds: Bool, what: Str) {
 fn drawn(order: Size, seed: Int) -> Square<Int> {
   var rng = random.new(seed)
   latin.draw(List.filled_by(order, i => i), edit rng).square
+}
+
+fn cyclic(order: Size) -> Square<Int> {
+  symbols = List.filled_by(order, i => i)
+  Square.of(symbols, symbols.map(row => symbols.map(column => (row + column) % order)))
 }
 
 fn cells_where(order: Size, is_wanted: fn(Size, Size) -> Bool) -> List<Cell> {
@@ -44,6 +49,10 @@ fn check_several(square: Square<Int>, blanks: [Cell], what: Str) {
 }
 
 fn main() {
+  check_several(cyclic(50), cells_where(50, (row, _) => row >= 21), "the top 21 rows")
+  check_several(cyclic(50), cells_where(50, (_, column) => column >= 21), "the left 21 columns")
+  check_several(cyclic(400), cells_where(400, (_, _) => true), "a blank grid")
+
   for (order, seed) in [(500, 0), (500, 1), (500, 2), (500, 3), (500, 4), (1000, 0)] {
     square = drawn(Size(order), seed)
     columns = cells_where(square.order(), (_, column) => column < 3)

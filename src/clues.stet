@@ -88,6 +88,26 @@ pub spec fn is_easy(clues: [List<u32?>], solution: [List<u32>]) -> Bool {
   }
 }
 
+// Whether every row is full or wholly blank, and two or more are blank, or the same goes for the
+// columns.
+pub spec fn are_whole_lines<T: Exact>(clues: [List<T?>]) -> Bool {
+  is_square(clues, clues.size) and (are_whole_rows(clues) or are_whole_columns(clues))
+}
+
+pub spec fn are_whole_rows<T: Exact>(clues: [List<T?>]) -> Bool {
+  order = clues.size
+  (every row in 0..order, column in 0..order {
+    (clues[row][column] is none) == (clues[row][0] is none)
+  }) and any a in 0..order, b in 0..order { a != b and clues[a][0] is none and clues[b][0] is none }
+}
+
+pub spec fn are_whole_columns<T: Exact>(clues: [List<T?>]) -> Bool {
+  order = clues.size
+  (every row in 0..order, column in 0..order {
+    (clues[row][column] is none) == (clues[0][column] is none)
+  }) and any a in 0..order, b in 0..order { a != b and clues[0][a] is none and clues[0][b] is none }
+}
+
 pub spec fn with_cell<T: Exact>(rows: [List<T>], row: Int, column: Int, cell: T) -> [List<T>] {
   rows.with_item_at(row, rows[row].with_item_at(column, cell))
 }

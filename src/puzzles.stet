@@ -53,6 +53,9 @@ pub fn solve<T: Key + Copy>(
     }
   }
 
+  // Nor does the limit matter to whole rows or columns, with two or more blank.
+  claim if succeeds and definitions.are_whole_lines(clues) { result is :several(_, _) }
+
   numbered = check_clues(symbols, clues)
   proof numbering_keeps_solutions(symbols, clues, numbered)
   match search.solve(numbered, max_guesses) {

@@ -4,8 +4,8 @@
 // same search further.
 import ./board { Board, Outcome }
 import ./clues {
-  are_clues, comes_before, has_no_solution, is_easy, is_full, is_only_solution, is_solution,
-  is_square, keeps,
+  are_clues, are_whole_lines, comes_before, has_no_solution, is_easy, is_full, is_only_solution,
+  is_solution, is_square, keeps,
 }
 import ./grid { Grid, is_latin }
 import ./needs { Entry, Kind, Need, Tally }
@@ -35,6 +35,8 @@ pub fn solve(take clues: List<List<u32?>>, max_guesses: GuessLimit) -> Verdict {
   claim every rows: List<List<u32>> {
     if is_easy(given, rows) { result is :one(_, true) }
   }
+
+  claim if are_whole_lines(given) { result is :several(_, _) }
 
   var board = Board.new(clues)
   outcome = board.fill_forced(1)

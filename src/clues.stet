@@ -77,6 +77,10 @@ pub spec fn is_only_solution(solution: [List<u32>], clues: [List<u32?>]) -> Bool
   }
 }
 
+pub spec fn are_two_solutions(a: [List<u32>], b: [List<u32>], clues: [List<u32?>]) -> Bool {
+  is_solution(a, clues) and is_solution(b, clues) and a != b
+}
+
 // Whether filling forced blanks, over and over, finishes this solution. That's to say that
 // whichever of its cells have been added to the clues so far, there's a forced blank unless there's
 // no blank.

@@ -21,6 +21,13 @@ pub fn Grid.order(self) -> Size { @rows.size }
 // The grid as clues that have no blank.
 pub fn Grid.as_clues(self) -> List<List<u32?>> { @rows.map(row => row.map(symbol => some(symbol))) }
 
+pub fn Grid.swap_rows(edit self, a: Size, b: Size) {
+  proved require a < @rows.size and b < @rows.size
+  claim @rows == (old @rows).with_item_at(a, (old @rows)[b]).with_item_at(b, (old @rows)[a])
+
+  @rows.swap(a, b)
+}
+
 // Returns the grid with its rows, its columns and its symbols each put in a random order.
 pub fn Grid.shuffled(self, edit rng: Rng) -> Grid {
   claim result.order() == @order()

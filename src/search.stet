@@ -4,12 +4,13 @@
 // same search further.
 import ./board { Board, Outcome }
 import ./clues {
-  are_clues, are_whole_lines, comes_before, has_no_solution, is_easy, is_full, is_only_solution,
-  is_solution, is_square, keeps,
+  are_clues, are_two_solutions, are_whole_lines, comes_before, easy_means_one_solution,
+  has_no_solution, is_easy, is_full, is_only_solution, is_solution, is_square, keeps,
 }
 import ./grid { Grid, is_latin }
 import ./needs { Entry, Kind, Need, Tally }
 import ./views { View }
+import ./whole_lines
 
 pub type GuessLimit = Int where it >= 0
 
@@ -37,6 +38,11 @@ pub fn solve(take clues: List<List<u32?>>, max_guesses: GuessLimit) -> Verdict {
   }
 
   claim if are_whole_lines(given) { result is :several(_, _) }
+
+  if whole_lines.two_solutions(clues) is some((a, b)) {
+    proof easy_means_one_solution(given)
+    return :several(a, b)
+  }
 
   var board = Board.new(clues)
   outcome = board.fill_forced(1)
@@ -280,7 +286,7 @@ pub spec fn is_right_if_not_easy(verdict: Verdict, clues: [List<u32?>]) -> Bool 
   match verdict {
     :no_solution => has_no_solution(clues)
     :one(grid, is_called_easy) => is_only_solution(grid.rows, clues) and not is_called_easy
-    :several(a, b) => is_solution(a.rows, clues) and is_solution(b.rows, clues) and a.rows != b.rows
+    :several(a, b) => are_two_solutions(a.rows, b.rows, clues)
     :undecided => true
   }
 }

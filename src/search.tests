@@ -71,7 +71,7 @@ fn guesses_needed(clues: Clues) -> Int {
 test guesses_needed {
   clues_of("A../.B./...")         => 0
   clues_of("A./.B")               => 0
-  clues_of("../..")               => 2
+  clues_of("../..")               => 0
   clues_of("..CD/..DC/CDAB/DCBA") => 2
 }
 

@@ -53,6 +53,37 @@ pub fn View.turn_grid(self, grid: Grid) -> Grid {
   Grid.new(turned.map(row => row.filter_map(cell => cell)))
 }
 
+// Returns two rows of this view that have no clue, if there are two.
+pub fn View.two_blank_lines(self, clues: [List<u32?>]) -> (Size, Size)? {
+  proved require are_clues(clues)
+  claim if result is some((a, b)) {
+    a < b < clues.size and @is_blank(clues, a) and @is_blank(clues, b)
+  }
+
+  claim if result is none {
+    every a in 0..clues.size, b in 0..clues.size {
+      a == b or not (@is_blank(clues, a) and @is_blank(clues, b))
+    }
+  }
+
+  order = clues.size
+  var has_clue = List.filled(order, false)
+  for row in 0..order {
+    invariant @are_marked_before(has_clue, clues, row, 0)
+
+    for column in 0..order {
+      invariant @are_marked_before(has_clue, clues, row, column)
+
+      symbol = clues[row][column] else continue
+      has_clue[@turn(Entry { row, column, symbol }).row] = true
+    }
+  }
+
+  first = try has_clue.find(false)
+  last = try has_clue.find_last_where(has => not has)
+  if first < last { (first, last) } else { none }
+}
+
 // The claims above are written in terms of these definitions, which are never compiled.
 
 // Whether the clues, seen this way, have this symbol in this cell.
@@ -61,6 +92,21 @@ pub spec fn View.sees(self, clues: [List<u32?>], row: Int, column: Int, symbol: 
     :rows => holds(clues, row, column, symbol)
     :columns => holds(clues, column, row, symbol)
     :symbols => holds(clues, symbol, column, row)
+  }
+}
+
+// Whether the clues have nothing in this row, or in this column, or of this symbol.
+pub spec fn View.is_blank(self, clues: [List<u32?>], line: Int) -> Bool {
+  every row in 0..clues.size, column in 0..clues.size {
+    if clues[row][column] is some(symbol) { @line_of(row, column, symbol) != line }
+  }
+}
+
+pub spec fn View.line_of(self, row: Int, column: Int, symbol: Int) -> Int {
+  match self {
+    :rows => row
+    :columns => column
+    :symbols => symbol
   }
 }
 

@@ -100,3 +100,39 @@ pub proof fn filling_shows_what_is_easy(
 
   claim if not is_full(end) and not has_forced(end) { not is_easy(clues, solution) }
 }
+
+pub proof fn easy_means_one_solution(clues: [List<u32?>]) {
+  require are_clues(clues)
+  claim every solution: List<List<u32>>, other: List<List<u32>> {
+    if is_easy(clues, solution) and is_solution(other, clues) { other == solution }
+  } by {
+    spec shared = shared_cells(solution, other)
+    prove keeps(shared, clues) and is_solution(solution, shared) and is_solution(other, shared)
+    nothing_forces_a_difference(shared, solution, other)
+  }
+}
+
+spec fn shared_cells(a: [List<u32>], b: [List<u32>]) -> [List<u32?>] {
+  lines = range_list(0, a.size)
+  lines.map(row => lines.map(column => shared_cell(a, b, row, column)))
+}
+
+spec fn shared_cell(a: [List<u32>], b: [List<u32>], row: Int, column: Int) -> u32? {
+  symbol = try (try a.get(row)).get(column)
+  if (try b.get(row)).get(column) == symbol { symbol } else { none }
+}
+
+proof fn nothing_forces_a_difference(shared: List<List<u32?>>, a: [List<u32>], b: [List<u32>]) {
+  spec order = shared.size
+
+  require is_solution(a, shared), is_solution(b, shared), shared == shared_cells(a, b)
+
+  claim not has_forced(shared)
+
+  prove every row in 0..order, column in 0..order, symbol in 0..order {
+    if is_forced(shared, row, column, symbol) { false }
+  } by {
+    solutions_keep_forced(a, shared, row, column, symbol)
+    solutions_keep_forced(b, shared, row, column, symbol)
+  }
+}

@@ -25,6 +25,52 @@ spec fn View.are_turned_before(
     }
 }
 
+// Whether the flags show the lines of the clues that come before this cell in reading order.
+spec fn View.are_marked_before(
+  self,
+  has_clue: [Bool],
+  clues: [List<u32?>],
+  end_row: Int,
+  end_column: Int,
+) -> Bool {
+  order = clues.size
+  has_clue.size == order and every line in 0..order {
+    has_clue[line] == any row in 0..order, column in 0..order {
+      comes_before(row, column, end_row, end_column)
+        and clues[row][column] is some(symbol)
+        and @line_of(row, column, symbol) == line
+    }
+  }
+}
+
+pub proof fn blank_lines_become_rows(
+  view: View,
+  turned: [List<u32?>],
+  clues: [List<u32?>],
+  line: Int,
+) {
+  require are_clues(turned), view.are_turned(turned, clues)
+  require 0 <= line < clues.size, view.is_blank(clues, line)
+  claim every column in 0..clues.size { turned[line][column] is none } by {
+    if turned[line][column] is some(symbol) {
+      prove holds(turned, line, column, symbol)
+      prove not view.sees(clues, line, column, symbol) by { cases view }
+    }
+  }
+}
+
+pub proof fn turning_moves_blanks(view: View, turned: [List<u32?>], clues: [List<u32?>]) {
+  require are_clues(clues), are_clues(turned), view.are_turned(turned, clues)
+  claim every row in 0..clues.size, column in 0..clues.size {
+    (if view is :rows { turned[row][column] == clues[row][column] })
+      and (if view is :columns { turned[row][column] == clues[column][row] })
+  } by {
+    if turned[row][column] is some(symbol) { prove holds(turned, row, column, symbol) }
+    if clues[row][column] is some(symbol) { prove holds(clues, row, column, symbol) }
+    if clues[column][row] is some(symbol) { prove holds(clues, column, row, symbol) }
+  }
+}
+
 pub proof fn turning_is_mutual(view: View, turned: [List<u32?>], clues: [List<u32?>]) {
   require view.are_turned(turned, clues)
   claim view.are_turned(clues, turned)

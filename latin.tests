@@ -714,3 +714,51 @@ test "the one cell of the smallest square can be hidden" {
   puzzle = make_puzzle(square_of("A"), edit rng, each(Level.all), hidden: top_row(1))
   expect text_of_clues(puzzle) == "."
 }
+
+// What comes of hiding the blanks of `shown`, with a limit of 0.
+fn hiding_without_guesses(rows: Str, shown: Str, level: Level) -> Refusal? {
+  var rng = random.new(1), unused = random.new(1)
+  _ = make_puzzle(square_of(rows), edit rng, level, [], 0, blanks_of(shown)) catch refusal {
+    expect rng.next() == unused.next()
+    return refusal
+  }
+
+  none
+}
+
+test hiding_without_guesses {
+  "ABCD/BADC/CDAB/DCBA", "..CD/..DC/CDAB/DCBA", :any                     => :hidden_ambiguous
+  "ABCD/BADC/CDAB/DCBA", "..CD/..DC/CDAB/DCBA", :easy                    => :hidden_not_easy
+  "ABC/BCA/CAB", "..C/..A/CAB", :any                                     => none
+  "ABC/BCA/CAB", "..C/..A/CAB", :easy                                    => none
+  "ABCDE/BCDEA/CDEAB/DEABC/EABCD", "ABCDE/...../CDEAB/DEABC/.....", :any => :hidden_ambiguous
+  "ABCDE/BCDEA/CDEAB/DEABC/EABCD", ".BC.E/.CD.A/.DE.B/.EA.C/.AB.D", :any => :hidden_ambiguous
+  "ABCDE/BCDEA/CDEAB/DEABC/EABCD", "..CDE/.CDE./CDE../DE..C/E..CD", :any => :hidden_ambiguous
+  "ABCDE/BCDEA/CDEAB/DEABC/EABCD", "ABCDE/...../CDEAB/DEABC/EABCD", :any => none
+}
+
+test "a hidden subsquare with a pinned cell is refused for the pin" {
+  var rng = random.new(1)
+  square = square_of("ABCD/BADC/CDAB/DCBA")
+  pin = Cell { row: 1, column: 1 }
+  hidden = blanks_of("..CD/..DC/CDAB/DCBA")
+  expect make_puzzle(square, edit rng, each(Level.all), [pin], 0, hidden) fails :hidden_and_pinned(
+    pin
+  )
+}
+
+// Rows 4 and 6 and columns 9 and 27 are the subsquare.
+test "one subsquare among many hidden cells is refused as ambiguous" {
+  var rng = random.new(43)
+  square = draw(numbers(30), edit rng).square
+  var cells = List.filled_by(900, i => Cell { row: i / 30, column: i % 30 })
+  rng.shuffle(edit cells)
+  expect make_puzzle(
+    square,
+    edit rng,
+    :any,
+    [],
+    each(0, 100_000),
+    cells[..320],
+  ) fails :hidden_ambiguous
+}

@@ -48,7 +48,23 @@ fn check_several(square: Square<Int>, blanks: [Cell], what: Str) {
   }
 }
 
+fn check_ambiguous(square: Square<Int>, hidden: [Cell], what: Str) {
+  var rng = random.new(1)
+  start = Clock.monotonic()
+  _ = latin.make_puzzle(square, edit rng, :any, hidden: hidden) catch refusal {
+    check(Clock.monotonic() - start < time_limit, "{what} to be refused in under {time_limit}")
+    check(refusal is :hidden_ambiguous, "{what} to be ambiguous")
+    return
+  }
+
+  panic("expected {what} to be refused")
+}
+
 fn main() {
+  for order in [Size(300), 999] {
+    check_ambiguous(cyclic(order), cells_where(order, (_, _) => true), "all of order {order}")
+  }
+
   check_several(cyclic(50), cells_where(50, (row, _) => row >= 21), "the top 21 rows")
   check_several(cyclic(50), cells_where(50, (_, column) => column >= 21), "the left 21 columns")
   check_several(cyclic(400), cells_where(400, (_, _) => true), "a blank grid")
@@ -60,6 +76,8 @@ fn main() {
     of_square = "of order {order} from seed {seed}"
     check_several(square, columns, "three columns {of_square}")
     check_several(square, symbols, "three symbols {of_square}")
+    check_ambiguous(square, columns, "three columns {of_square}")
+    check_ambiguous(square, symbols, "three symbols {of_square}")
     if order == 500 {
       check_several(square, columns[1..], "nearly three columns {of_square}")
     }

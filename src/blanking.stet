@@ -39,6 +39,7 @@ pub fn make_clues(
   proved require are_apart(pins, hidden)
   claim if succeeds { can_hide(level, hidden, solution.rows) }
   claim if fails obstacle { stands_in_the_way(obstacle, level, hidden, solution.rows) }
+  claim if level is :any and include_swap(hidden, solution.rows) { fails Obstacle.ambiguous }
   claim if fails { identical(rng, old rng) and not hidden.is_empty() }
   claim if succeeds { are_blank(hidden, result.clues) }
   claim if succeeds {
@@ -360,6 +361,35 @@ pub spec fn stands_in_the_way(
     :not_easy => level is :easy and not can_hide(:easy, hidden, solution)
     :ambiguous => level is :any and not can_hide(:any, hidden, solution)
     :undecided => level is :any and not can_hide(:easy, hidden, solution)
+  }
+}
+
+// Whether the cells include two whole rows, two whole columns, every cell of two symbols, or a 2 by
+// 2 subsquare.
+pub spec fn include_swap(cells: [Cell], solution: [List<u32>]) -> Bool {
+  order = solution.size
+  is_square(solution, order) and any a in 0..order, b in 0..order {
+    a != b and (include_lines(cells, solution, a, b) or include_subsquare(cells, solution, a, b))
+  }
+}
+
+pub spec fn include_lines(cells: [Cell], solution: [List<u32>], a: Int, b: Int) -> Bool {
+  order = solution.size
+  (every column in 0..order { lists(cells, a, column) and lists(cells, b, column) })
+    or (every row in 0..order { lists(cells, row, a) and lists(cells, row, b) })
+    or every row in 0..order, column in 0..order {
+      if solution[row][column] == a or solution[row][column] == b { lists(cells, row, column) }
+    }
+}
+
+pub spec fn include_subsquare(cells: [Cell], solution: [List<u32>], top: Int, bottom: Int) -> Bool {
+  any left in 0..solution.size, right in 0..solution.size {
+    solution[top][left] == solution[bottom][right]
+      and solution[top][right] == solution[bottom][left]
+      and lists(cells, top, left)
+      and lists(cells, top, right)
+      and lists(cells, bottom, left)
+      and lists(cells, bottom, right)
   }
 }
 

@@ -101,6 +101,13 @@ pub fn make_puzzle<T: Key + Copy>(
     is_first_puzzle_refusal(refusal, level, symbols, square.rows(), pins, hidden)
   }
 
+  // Whatever the limit is, hidden cells that can plainly be swapped are ambiguous.
+  claim if level is :any
+      and are_usable(pins, hidden, symbols.size)
+      and include_swap(symbols, hidden, square.rows()) {
+    fails Refusal.hidden_ambiguous
+  }
+
   claim if fails { identical(rng, old rng) }
   claim terminates
   claim if succeeds {
@@ -244,7 +251,7 @@ pub spec fn is_only_solution<T: Key + Copy>(
   }
 }
 
-// What the symbols are makes no difference to these three, so they're defined for numbers.
+// What the symbols are makes no difference to these four, so they're defined for numbers.
 pub spec fn is_easy<T: Exact>(symbols: [T], clues: [List<T?>], solution: [List<T>]) -> Bool {
   definitions.is_easy(clue_numbers(symbols, clues), row_numbers(symbols, solution))
 }
@@ -267,6 +274,10 @@ pub spec fn can_hide<T: Exact>(
   solution: [List<T>],
 ) -> Bool {
   blanking.can_hide(level, hidden, row_numbers(symbols, solution))
+}
+
+pub spec fn include_swap<T: Exact>(symbols: [T], hidden: [Cell], solution: [List<T>]) -> Bool {
+  blanking.include_swap(hidden, row_numbers(symbols, solution))
 }
 
 pub spec fn row_numbers<T: Exact>(symbols: [T], rows: [List<T>]) -> [List<u32>] {

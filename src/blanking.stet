@@ -3,18 +3,20 @@
 // One turn for each cell is enough. If a clue can't be spared now, it can't be once others have
 // gone.
 
-part proofs/blanking
+part swaps, proofs/blanking
 
 import random { Rng }
 import ./board { Board }
 import ./clashes { Cell }
 import ./clues {
-  are_clues, comes_before, filling_shows_what_is_easy, is_easy, is_only_solution, is_solution,
-  is_square, keeps, with_cell,
+  are_clues, are_two_solutions, comes_before, filling_shows_what_is_easy, is_easy, is_only_solution,
+  is_solution, is_square, keeps, with_cell,
 }
 import ./grid { Grid }
 import ./needs { Entry, Need }
 import ./search { Finding, GuessLimit, Search, is_ahead, solve_turned }
+import ./subsquares
+import ./views { View }
 
 pub data Blanked { clues: List<List<u32?>>, is_easy: Bool, is_known_minimal: Bool }
 
@@ -57,10 +59,17 @@ pub fn make_clues(
 
   claim if succeeds and level is :easy { result.is_easy and result.is_known_minimal }
 
-  var board = board_without(solution, hidden)
+  shown = clues_without(solution, hidden)
+  proof the_most_clues_decide(:easy, hidden, shown, solution.rows)
+  proof the_most_clues_decide(:any, hidden, shown, solution.rows)
+
+  // This comes before the board, which is slow to set up for a large square with many blanks.
+  if level is :any and find_swap(solution, shown, proof_only(hidden)) is not none {
+    fail :ambiguous
+  }
+
+  var board = Board.new(shown)
   var search = Search.new(solution.order(), max_guesses)
-  proof the_most_clues_decide(:easy, hidden, board.cells, solution.rows)
-  proof the_most_clues_decide(:any, hidden, board.cells, solution.rows)
   check_start(edit board, edit search, solution, level)
   proof clues_show_what_can_be_hidden(level, hidden, board.cells, solution.rows)
 
@@ -75,18 +84,18 @@ pub fn make_clues(
   Blanked { clues: board.cells, is_easy: is_still_easy, is_known_minimal }
 }
 
-fn board_without(solution: Grid, hidden: [Cell]) -> Board {
+fn clues_without(solution: Grid, hidden: [Cell]) -> List<List<u32?>> {
   proved require are_within(hidden, solution.rows.size)
-  claim result.is_no_deeper_than(0) and is_all_but(result.cells, solution.rows, hidden)
+  claim are_clues(result) and is_all_but(result, solution.rows, hidden)
 
-  var board = Board.new(solution.as_clues())
+  var shown = solution.as_clues()
   for done, cell in hidden {
-    invariant board.is_no_deeper_than(0) and is_all_but(board.cells, solution.rows, hidden[..done])
+    invariant is_all_but(shown, solution.rows, hidden[..done])
 
-    board.blank(cell.row, cell.column)
+    shown[cell.row][cell.column] = none
   }
 
-  board
+  shown
 }
 
 // Fails unless the clues suit the level. If they don't, nor do any that have more blanks. It leaves
@@ -384,13 +393,24 @@ pub spec fn include_lines(cells: [Cell], solution: [List<u32>], a: Int, b: Int) 
 
 pub spec fn include_subsquare(cells: [Cell], solution: [List<u32>], top: Int, bottom: Int) -> Bool {
   any left in 0..solution.size, right in 0..solution.size {
-    solution[top][left] == solution[bottom][right]
-      and solution[top][right] == solution[bottom][left]
-      and lists(cells, top, left)
-      and lists(cells, top, right)
-      and lists(cells, bottom, left)
-      and lists(cells, bottom, right)
+    is_hidden_subsquare(cells, solution, top, bottom, left, right)
   }
+}
+
+pub spec fn is_hidden_subsquare(
+  cells: [Cell],
+  solution: [List<u32>],
+  top: Int,
+  bottom: Int,
+  left: Int,
+  right: Int,
+) -> Bool {
+  solution[top][left] == solution[bottom][right]
+    and solution[top][right] == solution[bottom][left]
+    and lists(cells, top, left)
+    and lists(cells, top, right)
+    and lists(cells, bottom, left)
+    and lists(cells, bottom, right)
 }
 
 pub spec fn are_blank(cells: [Cell], clues: [List<u32?>]) -> Bool {

@@ -1,7 +1,6 @@
 import random
 import ./completion
 import ./plain_puzzles { Clues, solutions }
-import ./views { View }
 
 fn random_pins(order: Size, edit rng: Rng) -> List<Cell> {
   var pins = List<Cell>()
@@ -286,4 +285,42 @@ test narrow_puzzle {
   4 => "4 94 100100021110101110201200"
   5 => "2 78 010010010001102001201112"
   6 => "2 87 210111010111102011001200"
+}
+
+// Tries every pair of rows, of columns and of symbols, and every 2 by 2 set of cells.
+fn has_plain_swap(shown: Clues, rows: [List<u32>]) -> Bool {
+  all = List.filled_by(rows.size, i => i)
+  all.count(row => shown[row].all(cell => cell is none)) >= 2
+    or all.count(column => shown.all(row => row[column] is none)) >= 2
+    or all.count(symbol => not shown.any(row => row.has(u32(symbol)))) >= 2
+    or all.any(a => all.any(b => all.any(c => all.any(d => {
+      a != b
+        and rows[a][c] == rows[b][d]
+        and rows[a][d] == rows[b][c]
+        and [shown[a][c], shown[a][d], shown[b][c], shown[b][d]].all(cell => cell is none)
+    }))))
+}
+
+test "with no guesses, hidden cells are ambiguous just when they can plainly be swapped" (
+  seed: Int,
+) {
+  var rng = random.new(seed)
+  order = 1 + rng.below(8)
+  solution = completion.complete([], order, edit rng)
+  var shown = plain_puzzles.some_of(solution.rows, each(0.4, 0.7, 1.0), edit rng)
+  view = each(View.all)
+  for _ in 0..rng.below(3) {
+    line = rng.below(order)
+    for cell in unpinned_cells(order, [], edit rng) {
+      if view.turn(entry_at(solution, cell)).row == line { shown[cell.row][cell.column] = none }
+    }
+  }
+
+  has_swap = has_plain_swap(shown, solution.rows)
+  _ = make_clues(solution, :any, [], blanks_of(shown), 0, edit rng) catch obstacle {
+    expect obstacle == if has_swap { Obstacle.ambiguous } else { :undecided }
+    return
+  }
+
+  expect not has_swap
 }

@@ -88,7 +88,7 @@ pub fn count_3x3(grid: Grid) -> Int {
 }
 
 // Returns where each number is in a row or a column.
-fn positions(line: [u32]) -> List<u32> {
+pub fn positions(line: [u32]) -> List<u32> {
   proved require is_arrangement(line, line.size) and line.size <= max_order
   claim result.size == line.size
   claim every number in 0..line.size {

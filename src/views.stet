@@ -84,6 +84,38 @@ pub fn View.two_blank_lines(self, clues: [List<u32?>]) -> (Size, Size)? {
   if first < last { (first, last) } else { none }
 }
 
+// Returns the grid with two of its rows, columns or symbols exchanged.
+pub fn View.swap_lines(self, grid: Grid, a: Size, b: Size) -> Grid {
+  spec order = grid.rows.size
+  proved require a < b < grid.rows.size
+  claim result.rows.size == order and result.rows != grid.rows
+  claim every row in 0..order, column in 0..order {
+    result.rows[row][column] == grid.rows[row][column]
+      or @line_of(row, column, grid.rows[row][column]) == a
+      or @line_of(row, column, grid.rows[row][column]) == b
+  }
+
+  var turned = @turn_grid(grid)
+  spec before = turned.rows
+  turned.swap_rows(a, b)
+  prove turned.rows[a][0] != before[a][0]
+  proof turning_twice_undoes_it(self, turned.rows)
+  proof turning_twice_undoes_it(self, grid.rows)
+  proof turning_moves_entries(self, grid.rows)
+  proof turning_moves_entries(self, turned.rows)
+  swapped = @turn_grid(turned)
+  prove every row in 0..order, column in 0..order {
+    swapped.rows[row][column] == grid.rows[row][column]
+      or @line_of(row, column, grid.rows[row][column]) == a
+      or @line_of(row, column, grid.rows[row][column]) == b
+  } by {
+    prove before[@line_of(row, column, grid.rows[row][column])].size == order
+    cases self
+  }
+
+  swapped
+}
+
 // The claims above are written in terms of these definitions, which are never compiled.
 
 // Whether the clues, seen this way, have this symbol in this cell.

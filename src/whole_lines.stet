@@ -32,15 +32,11 @@ fn solve_as_rows(clues: [List<u32?>], view: View) -> (Grid, Grid)? {
   proof views.turning_moves_blanks(view, turned, clues)
   if not turned.all(row => is_whole(row)) { return none }
 
-  first = complete_in_place(turned)
-  var second = copy first
-  second.swap_rows(a, b)
   proof views.turning_is_mutual(view, turned, clues)
   proof views.turning_keeps_solutions(view, clues, turned)
-  proof views.blank_lines_become_rows(view, turned, clues, a)
-  proof views.blank_lines_become_rows(view, turned, clues, b)
-  prove is_solution(second.rows, turned) and first.rows[a][0] != second.rows[a][0]
-  (view.turn_grid(first), view.turn_grid(second))
+  first = view.turn_grid(complete_in_place(turned))
+  second = view.swap_lines(first, a, b)
+  (first, second)
 }
 
 fn is_whole(row: [u32?]) -> Bool {

@@ -43,22 +43,6 @@ spec fn View.are_marked_before(
   }
 }
 
-pub proof fn blank_lines_become_rows(
-  view: View,
-  turned: [List<u32?>],
-  clues: [List<u32?>],
-  line: Int,
-) {
-  require are_clues(turned), view.are_turned(turned, clues)
-  require 0 <= line < clues.size, view.is_blank(clues, line)
-  claim every column in 0..clues.size { turned[line][column] is none } by {
-    if turned[line][column] is some(symbol) {
-      prove holds(turned, line, column, symbol)
-      prove not view.sees(clues, line, column, symbol) by { cases view }
-    }
-  }
-}
-
 pub proof fn turning_moves_blanks(view: View, turned: [List<u32?>], clues: [List<u32?>]) {
   require are_clues(clues), are_clues(turned), view.are_turned(turned, clues)
   claim every row in 0..clues.size, column in 0..clues.size {

@@ -1,8 +1,7 @@
 # Notes
 
 ## Open questions
-1. What if the hidden cells leave no puzzle? The ticket doesn't say. Hiding two whole rows, or a 2 by 2 subsquare, allows a second solution whatever else is shown, so no answer could keep both rule 11 and rule 16. Such a call is refused, after the ticket's own refusals. So is one at level easy whose hidden cells leave no easy clues, and one at level any whose limit is too low to show that there's one solution.
-2. May those three refusals be an exception to rule 10? They come from solving the square that I passed with its hidden cells blank, which rule 11 calls for. With a few hidden cells, their time follows the size of that square. With many, it grows faster, as `solve`'s does, and at level any it's `max_guesses` that bounds it. The only quicker way is to refuse unchecked, which would turn away hidden cells that leave a good puzzle.
+1. May checking hidden cells that lie in a few columns or symbols make up to `max_guesses` guesses on top of the call's own? Their refusal should take no longer than solving does, which turns them into rows. But a seed's puzzle depends on the guesses that the unturned search uses, and rule 17 keeps that puzzle. So the turned search comes first, with guesses of its own, and counts only if it finds a second solution.
 
 ## Rules that must always hold
 1. Every square that I get has each of my symbols exactly once in every row and every column. I never see a flawed grid.
@@ -14,14 +13,17 @@
 7. I can make the walk longer, but never shorter.
 8. A call that's refused uses no random numbers, and gives the first refusal that applies in README.md's table.
 9. No call hangs, and none panics unless I break its `require` or pass a number outside a parameter's type.
-10. A refusal takes time in proportion to what I passed, and not to the square that I asked for. See question 2 for hidden cells that leave no puzzle.
+10. A refusal takes time in proportion to what I passed, and not to the square that I asked for. Hidden cells that leave no puzzle are refused after the other refusals, and that may take as long as solving does, except as rule 19 says.
 11. A puzzle's clues have exactly one solution, the square that I gave, whatever the level, pins, limit or random numbers. Pinned cells stay as clues.
 12. A verdict is never wrong, and every square in it is Latin and keeps all my clues.
 13. What's called easy or minimal is so.
 14. Easy clues and level easy need no guesses, and raising the limit never changes a verdict that was decided.
 15. The same seed gives the same square or puzzle. Repeats and the order of my hidden cells make no difference to it.
 16. A puzzle that I'm given shows none of my hidden cells.
-17. With no hidden cells, calls that I've already written work unchanged, and each seed gives the puzzle that it gave before cells could be hidden.
+17. Calls that I've already written work unchanged. One that gave me a square by drawing or completing, or a puzzle, still gives the same one for the same seed.
+18. If every row of my clues is full or wholly blank, and two or more are blank, the verdict is several, whatever the limit. The same goes for columns.
+19. At level any, hidden cells that include a 2 by 2 subsquare, two whole rows, two whole columns or every cell of two symbols are refused as ambiguous, within seconds, whatever the limit.
+20. Blanks that lie in a few columns, or in the cells of a few symbols, are solved about as quickly as blanks in a few rows.
 
 ## Other rules
 - No symbols give the empty square, and aren't refused.
@@ -33,4 +35,6 @@
 - Random numbers come only from a `random.Rng`.
 - Every symbol that's tried in a blank that isn't forced counts as a guess, even the last one left to try there.
 - Clues have no solution, with no guess needed, if filling forced blanks leaves a blank that no symbol fits, or a row or column with no place for a symbol that it lacks.
+- Blanks lie in a few columns or symbols if, once forced blanks are filled, they're in at most half as many of those as rows.
+- The same clues and limit always give the same verdict, but which two solutions come with several, and how many guesses they take, may change between versions.
 - Where level easy gives a puzzle, the clues at level any are some or all of its clues for the same seed. With a limit of 0 they're the same.

@@ -52,8 +52,8 @@ A symbol can be anything that you can copy and use as a Map's key, such as an in
 | `:hidden_outside(cell)` | This is the first of its hidden cells that isn't in the square |
 | `:hidden_and_pinned(cell)` | This is the first of its hidden cells that's also pinned |
 | `:hidden_not_easy` | At level easy, the clues aren't easy even with every cell shown but the hidden ones |
-| `:hidden_ambiguous` | At level any, a search found that those clues have a second solution |
-| `:hidden_undecided` | At level any, that search needs more than `max_guesses` guesses |
+| `:hidden_ambiguous` | At level any, those clues have a second solution, by a plain swap or by a search |
+| `:hidden_undecided` | At level any, there's no plain swap, and that search needs more than `max_guesses` guesses |
 
 ## Puzzles
 This is from demo/puzzle.stet, which goes on to solve the puzzle.
@@ -94,6 +94,8 @@ Level any starts from level easy's clues, if there are any, and blanks more, so 
 
 `max_guesses` is for the whole call, and can be any Int from 0 up. Easy clues and level easy need none. Raising it never changes a verdict that was decided.
 
+If every row is full or wholly blank, and two or more are blank, the verdict is `:several` whatever the limit is, and takes about as long as `complete`. The same goes for columns, and for symbols that are each shown in all their cells or in none. Other blanks that lie in a few columns, or in the cells of a few symbols, are solved about as quickly as blanks in a few rows.
+
 These are median times for drawn squares, with the default limit.
 
 | Order | Make, `:easy` | Make, `:any` | Known to be minimal at `:any` | Solve that puzzle |
@@ -105,6 +107,19 @@ These are median times for drawn squares, with the default limit.
 | 100 | 17 s | 33 s | 0 of 1 | 9 ms |
 
 The slowest puzzle of order 12 took 8 ms to make. At order 30, scattered clues are hardest to solve when about three fifths of the cells are given. A few of those used up the limit, which took 1.7 s.
+
+### Limits
+**`max_guesses` doesn't bound the time to make a puzzle.** Level easy makes no guesses, and level any does the same work before it makes any. That time grows about as the fifth power of the order, so twice the order takes over 30 times as long. Making is practical up to about order 100. These times are for level easy, on a machine that's about three times slower than the one above.
+
+| Order | 30 | 50 | 75 | 100 | 150 |
+|-|-:|-:|-:|-:|-:|
+| Make, `:easy` | 0.13 s | 1.5 s | 13 s | 54 s | 6 minutes |
+
+**Other clues can be `:undecided` even when a person can see the verdict.** With the integers from 0 as symbols and the default limit, these two are:
+- Order 45 with only the symbol 40 at (0, 0), which has several solutions.
+- Order 17 with only the cyclic square of order 9 in its top left corner, which has none.
+
+Each guess takes time in proportion to the number of cells, so using up the default limit on a large grid takes minutes. That can happen even with blanks in a few lines, if some clues are left among them.
 
 ### Hiding a word
 To have the solver uncover a word, supply it as the top row, and hide that row. This is from demo/word.stet.
@@ -130,9 +145,11 @@ S . L . . E .
 
 `puzzle.solution` still shows the hidden cells. Repeats and the order of your list make no difference to the puzzle.
 
-One row or one column can always be hidden, but some cells can't all be. A solver could swap two hidden rows, or the two symbols of a hidden 2 by 2 subsquare. So `make_puzzle` first solves your square with just the hidden cells blank, and refuses if that doesn't suit the level. Another seed won't help, so hide fewer cells or use another square. After `:hidden_not_easy`, level any may work, and after `:hidden_undecided`, a higher limit may.
+One row or one column can always be hidden, but some cells can't all be. Hidden cells have a *plain swap* if they include two whole rows, two whole columns, every cell of two symbols, or a 2 by 2 subsquare, since a solver could swap those. Level any refuses them as `:hidden_ambiguous` whatever the limit is. At order 1,000 that takes under a second.
 
-That check takes about as long as `solve` would, and its guesses count against `max_guesses`. At level any, two hidden rows of order 1,000 are refused in 0.5 s, and a wholly hidden square of order 200 in 18 s.
+Otherwise `make_puzzle` first solves your square with just the hidden cells blank, and refuses if that doesn't suit the level. Another seed won't help, so hide fewer cells or use another square. After `:hidden_not_easy`, level any may work, and after `:hidden_undecided`, a higher limit may.
+
+That check takes about as long as `solve` would, and its guesses count against `max_guesses`. There's one exception. If the hidden cells lie in a few columns or symbols, level any first looks for a second solution with up to `max_guesses` guesses that don't count, so the check can take twice as long.
 
 ## Judging the mixing
 The longer the walk, the closer every square comes to being equally likely, but nobody has proved how long is enough. `draw` takes `standard_steps(order)` steps from square to square, which is over five times what it took to lose all measured trace of the starting square, at orders from 31 to 1,024. To walk further, pass `extra_steps`.
@@ -160,13 +177,15 @@ These hold whatever the random numbers are.
 - `draw` labels its result as approximately uniform, and `complete` never does.
 - Both counts of subsquares are what you'd get by trying every set of rows and columns of `square.rows()`.
 - When `solve` gives `:no_solution`, `:one` or `:several`, it's right. Every square that it gives is Latin and keeps all your clues. Easy clues are solved whatever the limit is.
+- Clues that don't clash get `:several` whatever the limit is, if every row is full or wholly blank and two or more are blank, or the same goes for the columns.
+- At level any, hidden cells with a plain swap are refused as `:hidden_ambiguous` whatever the limit is, unless an earlier refusal applies.
 - A puzzle's clues have exactly one solution, which is your square, whatever the level, pins, hidden cells or limit. Pinned cells stay, hidden cells are blank, and `solve` never refuses the clues.
 - After `:hidden_not_easy`, no easy puzzle for your square leaves those cells blank. After `:hidden_ambiguous`, no puzzle for it does.
 - Clues are called easy exactly when they are. If `is_known_minimal` is true, the puzzle is minimal. A puzzle at level easy is always easy and known to be minimal.
 - Every call ends, and none panics if you keep to the ranges below. So a program that says `must not panic` and `must terminate` can use the package.
 
 Where the proofs stop:
-- They don't count guesses, so they don't show that a call gives up only when `max_guesses` runs out. That's only tested, for `:undecided`, `:hidden_undecided` and a false `is_known_minimal`. It is proved that `:hidden_undecided` comes only at level any, and only if no easy puzzle leaves those cells blank.
+- They don't count guesses, so they don't show that a call gives up only when `max_guesses` runs out. That's only tested, for `:undecided`, `:hidden_undecided` and a false `is_known_minimal`. It is proved that `:hidden_undecided` comes only at level any, and only if the hidden cells have no plain swap and no easy puzzle leaves them blank.
 - They're checked with Int as the type of symbol. With Char and Text, test/add.sh proves just these, and the rest is tested:
   - Calls end and don't panic.
   - `draw` and `complete` give Latin squares for all the input that they should, and `complete` keeps your rows or gives the right refusal.
@@ -183,9 +202,11 @@ Where the proofs stop:
 - That clues that aren't easy get a verdict other than `:undecided`, and that puzzles at level any are known to be minimal, when the limit allows. Verdicts are compared with a plain solver's, on all the clues of orders 0 to 3 and on random ones up to order 7.
 - That hidden cells that leave no easy clues get a puzzle or `:hidden_ambiguous` at level any, when the limit allows. Refusals are compared with the plain solver's, for every set of cells of a square of order 3 and for random ones up to order 7.
 - That a whole row or column can be hidden.
+- That two or more wholly blank symbols, with no other blanks, get `:several` with no guesses.
+- That blanks in a few columns or symbols take the guesses that they would in rows, and that hiding them is refused with no more guesses than solving needs. Three such lines are timed at orders 500 and 1,000.
 - That guesses are counted rightly against the limit, and that raising it changes no decided verdict.
 - That a seed repeats its puzzle, whatever the order of the hidden cells or their repeats, that with none hidden it gives the puzzle that it always did, and that all 27 minimal puzzles of a square of order 3 come up.
-- That a refusal's time follows the size of your input. Each kind that's about symbols, rows or clues is tried with 500,000 symbols, and `:hidden_and_pinned` with 500,000 pins and as many hidden cells. The table's last three can take longer, since they come from solving.
+- That a refusal's time follows the size of your input. Each kind that's about symbols, rows or clues is tried with 500,000 symbols, and `:hidden_and_pinned` with 500,000 pins and as many hidden cells. The table's last three can take longer, since they come from solving, but plain swaps are timed up to order 1,000.
 - The messages.
 
 A random search could in theory go on forever. So a step of the walk finishes without random numbers after `1000 * order` moves, and so does a search in the matching after `100 * order^2` picks. The proofs cover those endings. That they're too rare to affect the odds is only measured: in hundreds of millions of searches, none used a thirtieth of its limit.

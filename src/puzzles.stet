@@ -2,7 +2,8 @@
 
 part of latin
 
-// How many guesses one call may make. A guess is one symbol tried in a blank that isn't forced.
+// How many guesses one call may make. A guess is one symbol tried in a blank that isn't forced. It
+// doesn't bound the time to make a puzzle.
 pub type GuessLimit = search.GuessLimit
 
 pub const default_max_guesses = 100_000

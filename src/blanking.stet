@@ -89,11 +89,7 @@ fn clues_without(solution: Grid, hidden: [Cell]) -> List<List<u32?>> {
   claim are_clues(result) and is_all_but(result, solution.rows, hidden)
 
   var shown = solution.as_clues()
-  for done, cell in hidden {
-    invariant is_all_but(shown, solution.rows, hidden[..done])
-
-    shown[cell.row][cell.column] = none
-  }
+  for cell in hidden { shown[cell.row][cell.column] = none }
 
   shown
 }

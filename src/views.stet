@@ -50,6 +50,9 @@ pub fn View.turn_grid(self, grid: Grid) -> Grid {
   turned = @turn_clues(clues)
   proof turning_keeps_it_full(self, turned, clues)
   proof turning_keeps_solutions(self, turned, clues)
+
+  // Full clues have only one solution.
+  prove is_solution(@turned_rows(grid.rows), turned)
   Grid.new(turned.map(row => row.filter_map(cell => cell)))
 }
 
@@ -69,8 +72,6 @@ pub fn View.two_blank_lines(self, clues: [List<u32?>]) -> (Size, Size)? {
   order = clues.size
   var has_clue = List.filled(order, false)
   for row in 0..order {
-    invariant @are_marked_before(has_clue, clues, row, 0)
-
     for column in 0..order {
       invariant @are_marked_before(has_clue, clues, row, column)
 
@@ -98,8 +99,6 @@ pub fn View.swap_lines(self, grid: Grid, a: Size, b: Size) -> Grid {
   var turned = @turn_grid(grid)
   spec before = turned.rows
   turned.swap_rows(a, b)
-  prove turned.rows[a][0] != before[a][0]
-  proof turning_twice_undoes_it(self, turned.rows)
   proof turning_twice_undoes_it(self, grid.rows)
   proof turning_moves_entries(self, grid.rows)
   proof turning_moves_entries(self, turned.rows)
@@ -110,7 +109,6 @@ pub fn View.swap_lines(self, grid: Grid, a: Size, b: Size) -> Grid {
       or @line_of(row, column, grid.rows[row][column]) == b
   } by {
     prove before[@line_of(row, column, grid.rows[row][column])].size == order
-    cases self
   }
 
   swapped

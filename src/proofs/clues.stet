@@ -132,7 +132,8 @@ proof fn nothing_forces_a_difference(shared: List<List<u32?>>, a: [List<u32>], b
   prove every row in 0..order, column in 0..order, symbol in 0..order {
     if is_forced(shared, row, column, symbol) { false }
   } by {
+    // Both solutions would have the forced symbol there, so the cell would be shared.
     solutions_keep_forced(a, shared, row, column, symbol)
-    solutions_keep_forced(b, shared, row, column, symbol)
+    solutions_keep_forced(b, shared, row, column, symbol)  // Likewise.
   }
 }

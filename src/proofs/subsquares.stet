@@ -58,6 +58,7 @@ proof fn only_candidate(
         is_3x3(rows, top, middle, row, a, x, y)
           == (is_closed and row == bottom and x == min(b, c) and y == max(b, c))
       } by {
+        // Only a rotation makes a subsquare.
         subsquare_is_cyclic(rows, top, middle, row, a, x, y)
       }
 

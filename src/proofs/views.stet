@@ -72,7 +72,7 @@ pub proof fn turning_keeps_it_full(view: View, turned: [List<u32?>], clues: [Lis
   prove is_latin(rows)
   prove every row in 0..order, column in 0..order { turned[row][column] is not none } by {
     lines_have_every_symbol(rows, column, row)
-    prove view.sees(clues, row, column, view.turned_cell(rows, row, column)) by { cases view }
+    prove view.sees(clues, row, column, view.turned_cell(rows, row, column))
   }
 }
 
@@ -98,7 +98,6 @@ proof fn turning_keeps_it_latin(view: View, rows: [List<u32>]) {
   require is_latin(rows), rows.size <= max_order
   claim is_latin(view.turned_rows(rows)) and view.turned_rows(rows).size == rows.size by {
     turning_moves_entries(view, rows)
-    cases view
   }
 }
 
@@ -106,7 +105,6 @@ proof fn turning_twice_undoes_it(view: View, rows: [List<u32>]) {
   require is_latin(rows), rows.size <= max_order
   claim view.turned_rows(view.turned_rows(rows)) == rows
 
-  turning_keeps_it_latin(view, rows)
   turning_moves_entries(view, rows)
   turning_moves_entries(view, view.turned_rows(rows))
 }
@@ -124,15 +122,10 @@ proof fn turning_keeps_solution(
   claim is_solution(view.turned_rows(rows), turned)
 
   turning_keeps_it_latin(view, rows)
-  turning_moves_entries(view, rows)
   prove every row in 0..order, column in 0..order {
     if turned[row][column] is some(symbol) { view.turned_rows(rows)[row][column] == symbol }
   } by {
-    if turned[row][column] is some(symbol) {
-      prove holds(turned, row, column, symbol)
-      prove view.sees(clues, row, column, symbol)
-      prove view.turned_rows(rows)[row][column] == symbol by { cases view }
-    }
+    if turned[row][column] is some(symbol) { prove view.sees(clues, row, column, symbol) }
   }
 }
 

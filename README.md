@@ -39,7 +39,7 @@ demo/main.stet is a longer example, which `stet run demo/main.stet` builds and r
 | `square.rows()`, `at(row, column)`, `order()`, `symbols` | Its contents. The order is the number of symbols |
 | `square.count_2x2_subsquares()`, `count_3x3_subsquares()` | How many sets of k rows and k columns hold just k symbols |
 
-A symbol can be anything that you can copy and use as a Map's key, such as an integer, a Decimal, a Char or a Text, but not a float. Rows and columns are counted from 0. Bad input fails with a `Refusal`, which is the first of these that applies:
+Random numbers come only from the `random.Rng` that you pass. A symbol can be anything that you can copy and use as a Map's key, such as an integer, a Decimal, a Char or a Text, but not a float. Rows and columns are counted from 0. Bad input fails with a `Refusal`, which is the first of these that applies:
 
 | Refusal | Why |
 |-|-|

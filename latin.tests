@@ -1,6 +1,7 @@
 import random
+import ./src/helpers { blanks_of }
 import ./src/plain { chi_squared, numbers }
-import ./src/plain_puzzles
+import ./src/plain_puzzles { clues_of }
 
 test "a drawn square has each symbol once in every row and column" (
   symbols: List<Text>,
@@ -106,20 +107,41 @@ test "a larger square has about as many subsquares as a uniform one" {
 
 fn rows_of(lines: [Str]) -> List<List<Char>> { lines.map(line => line.char_list()) }
 
-// Reads a square whose symbols are A, B and C, and returns the message if it's refused.
-fn refusal_of(lines: [Str]) -> Text? {
-  _ = Square.of(['A', 'B', 'C'], rows_of(lines)) catch refusal { return "{refusal}" }
+// Returns the message if `Square.of` refuses these rows. It checks that `complete` gives the same
+// refusal, unless there are just too few rows.
+fn refusal_of(symbols: Str, lines: [Str]) -> Text? {
+  var rng = random.new(1)
+  _ = Square.of(symbols.char_list(), rows_of(lines)) catch refusal {
+    if refusal is not :too_few_rows {
+      expect complete(symbols.char_list(), rows_of(lines), edit rng) fails refusal
+    }
+
+    return "{refusal}"
+  }
+
   none
 }
 
 test refusal_of {
-  ["ABC", "BCA", "CAB"]        => none
-  ["ABC", "BCA"]               => "there are fewer rows than symbols"
-  ["ABC", "BCA", "CAB", "ABC"] => "there are more rows than symbols"
-  ["ABC", "BC", "CAB"]         => "row 1 doesn't have one cell for each symbol"
-  ["ABC", "BCA", "CABA"]       => "row 2 doesn't have one cell for each symbol"
-  ["ABC", "BCa", "CAB"]        => "row 1, column 2 isn't one of the symbols"
-  ["ABC", "BCA", "CAA"]        => "these cells clash: row 1, column 2; row 2, column 1; row 2, column 2"
+  "ABC", ["ABC", "BCA", "CAB"]        => none
+  "ABC", ["ABC", "BCA"]               => "there are fewer rows than symbols"
+  "ABC", ["ABC", "BCA", "CAB", "ABC"] => "there are more rows than symbols"
+  "ABC", ["ABC", "BC", "CAB"]         => "row 1 doesn't have one cell for each symbol"
+  "ABC", ["ABC", "BCA", "CABA"]       => "row 2 doesn't have one cell for each symbol"
+  "ABC", ["ABC", "BCa", "CAB"]        => "row 1, column 2 isn't one of the symbols"
+  "ABC", ["ABC", "BCA", "CAA"]        => "these cells clash: row 1, column 2; row 2, column 1; row 2, column 2"
+
+  // Each of these has more than one thing wrong with it.
+  "ABBA", []                          => "symbols 1 and 2 are the same"
+  "AA", ["AA", "AA", "AA"]            => "symbols 0 and 1 are the same"
+  "AA", ["A", "??"]                   => "symbols 0 and 1 are the same"
+  "AB", ["A", "??", "AA"]             => "there are more rows than symbols"
+  "ABC", ["A?", "A"]                  => "row 0 doesn't have one cell for each symbol"
+  "ABC", ["AB", "AB?"]                => "row 0 doesn't have one cell for each symbol"
+  "ABC", ["A??", "AB"]                => "row 0, column 1 isn't one of the symbols"
+  "ABC", ["AAA", "AB"]                => "row 1 doesn't have one cell for each symbol"
+  "ABC", ["AAA", "AB?"]               => "row 1, column 2 isn't one of the symbols"
+  "ABC", ["ABA"]                      => "these cells clash: row 0, column 0; row 0, column 2"
 }
 
 test "a supplied square keeps its rows, and its subsquares can be counted" {
@@ -183,31 +205,6 @@ test "rows that can't be completed are refused" {
 
   expect complete(['A'], rows_of(["A", "A"]), edit rng) fails :too_many_rows
   expect complete(['A', 'A'], [], edit rng) fails :repeated_symbol(_)
-}
-
-// Returns why these rows can't be completed, and checks that `Square.of` gives the same reason.
-fn first_refusal(symbols: Str, lines: [Str]) -> Text? {
-  var rng = random.new(1)
-  _ = complete(symbols.char_list(), rows_of(lines), edit rng) catch refusal {
-    expect Square.of(symbols.char_list(), rows_of(lines)) fails refusal
-    return "{refusal}"
-  }
-
-  none
-}
-
-// Each of these has more than one thing wrong with it.
-test first_refusal {
-  "ABBA", []               => "symbols 1 and 2 are the same"
-  "AA", ["AA", "AA", "AA"] => "symbols 0 and 1 are the same"
-  "AA", ["A", "??"]        => "symbols 0 and 1 are the same"
-  "AB", ["A", "??", "AA"]  => "there are more rows than symbols"
-  "ABC", ["A?", "A"]       => "row 0 doesn't have one cell for each symbol"
-  "ABC", ["AB", "AB?"]     => "row 0 doesn't have one cell for each symbol"
-  "ABC", ["A??", "AB"]     => "row 0, column 1 isn't one of the symbols"
-  "ABC", ["AAA", "AB"]     => "row 1 doesn't have one cell for each symbol"
-  "ABC", ["AAA", "AB?"]    => "row 1, column 2 isn't one of the symbols"
-  "ABC", ["ABA"]           => "these cells clash: row 0, column 0; row 0, column 2"
 }
 
 test "rows that are refused use no random numbers" {
@@ -289,13 +286,10 @@ test "no refusal takes order^2 work, whichever call gives it" {
   }
 }
 
-// Reads a grid such as "A./.B", in which a dot is a blank and a slash ends a row.
-fn clues_of(text: Str) -> List<List<Char?>> {
-  text.split('/').map(row => row.char_list().map(letter => clue_of(letter)))
-}
-
-fn clue_of(letter: Char) -> Char? {
-  if letter == '.' { none } else { letter }
+// The clues that `clues_of` reads, with letters as the symbols.
+fn letter_clues(text: Str) -> List<List<Char?>> {
+  alphabet = letters(26)
+  clues_of(text).map(row => row.map(clue => clue.map(number => alphabet[number])))
 }
 
 fn text_of(square: Square<Char>) -> Text {
@@ -305,7 +299,7 @@ fn text_of(square: Square<Char>) -> Text {
 fn letters(order: Size) -> List<Char> { "ABCDEFGHIJKLMNOPQRSTUVWXYZ"[..order].char_list() }
 
 fn verdict_of(text: Str, max_guesses: GuessLimit) -> Text {
-  clues = clues_of(text)
+  clues = letter_clues(text)
   match solve(letters(clues[0].size), clues, max_guesses) catch refusal { return "{refusal}" } {
     :no_solution => "no solution"
     :one(only) => "{text_of(only.square)}, {if only.is_easy { "easy" } else { "not easy" }}"
@@ -357,7 +351,7 @@ test "clues with no blanks are refused just as a square is" (seed: Int) {
     if rng.chance(0.1) { row.truncate(2) }
   }
 
-  clues: List<List<Char?>> = rows.map(row => row.map(letter => clue_of(letter)))
+  clues: List<List<Char?>> = rows.map(row => row.map(letter => some(letter)))
   square = Square.of(symbols, rows) catch refusal {
     expect solve(symbols, clues) fails refusal
     return
@@ -404,7 +398,7 @@ fn minimal_clues_of_order_3() -> Set<plain_puzzles.Clues> {
 }
 
 fn cells_in(set: Int) -> plain_puzzles.Clues {
-  var clues = plain_puzzles.clues_of("ABC/BCA/CAB")
+  var clues = clues_of("ABC/BCA/CAB")
   for cell in 0..9 {
     if (set & (1 << cell)) == 0 { clues[cell / 3][cell % 3] = none }
   }
@@ -427,39 +421,32 @@ test "each of the 27 minimal puzzles of order 3 comes up, and no other" {
   expect sizes.values().sorted() == List.filled(9, 2) + List.filled(18, 3)
 }
 
-fn top_cells(count: Size) -> List<Cell> {
-  List.filled_by(count, i => Cell { row: i / 3, column: i % 3 })
-}
-
 test "with the top row pinned, once or twice, the clues are that row and one more" (seed: Int) {
   var rng = random.new(seed)
-  pins = top_cells(3) + top_cells(each(0, 2))
+  pins = top_row(3) + top_row(3)[..each(0, 2)]
   puzzle = make_puzzle(square_of("ABC/BCA/CAB"), edit rng, each(Level.all), pins)
-  expect puzzle.clues[0] == clues_of("ABC")[0] and count_clues(puzzle) == 4
+  expect puzzle.clues[0] == letter_clues("ABC")[0] and count_clues(puzzle) == 4
 }
 
 test "with every cell pinned, the clues are the whole square" {
   var rng = random.new(1)
   square = square_of("ABC/BCA/CAB")
-  puzzle = make_puzzle(square, edit rng, each(Level.all), top_cells(9), each(0, 100_000))
-  expect puzzle.clues == clues_of("ABC/BCA/CAB") and puzzle.is_easy and puzzle.is_known_minimal
+  puzzle = make_puzzle(square, edit rng, each(Level.all), all_cells(3), each(0, 100_000))
+  expect puzzle.clues == letter_clues("ABC/BCA/CAB") and puzzle.is_easy and puzzle.is_known_minimal
 }
 
 test "the smallest squares need no clues" {
   var rng = random.new(1)
   level = each(Level.all)
   puzzle = make_puzzle(square_of("A"), edit rng, level)
-  expect puzzle.clues == clues_of(".") and puzzle.is_easy and puzzle.is_known_minimal
+  expect puzzle.clues == letter_clues(".") and puzzle.is_easy and puzzle.is_known_minimal
   expect make_puzzle(Square.of(letters(0), []), edit rng, level).clues.is_empty()
 }
 
 test "the first pin outside the square is refused, and no random numbers are used" {
-  var rng = random.new(1), unused = random.new(1)
-  square = square_of("ABC/BCA/CAB")
   outside = each(Cell { row: 3, column: 0 }, Cell { row: 0, column: 3 })
   pins = [Cell { row: 0, column: 0 }, outside, Cell { row: 0, column: 5 }]
-  expect make_puzzle(square, edit rng, each(Level.all), pins) fails :pin_outside(outside)
-  expect rng.next() == unused.next()
+  expect puzzle_refusal("ABC/BCA/CAB", each(Level.all), pins, []) == :pin_outside(outside)
 }
 
 expect "{Refusal.pin_outside(Cell { row: 3, column: 0 })}"
@@ -491,15 +478,13 @@ test "with no guesses, a puzzle of order 9 is only known to be minimal at level 
   expect solve(letters(9), puzzle.clues, 0) is :one(only) and only.square == square
 }
 
-fn clues_for_seed(level: Level, seed: Int) -> List<List<u32?>> {
-  var rng = random.new(seed)
-  make_puzzle(Square.of(numbers(7), plain.cyclic_rows(7)), edit rng, level).clues
-}
-
 test "a seed repeats its puzzle, and another seed gives another" {
   level = each(Level.all)
-  expect clues_for_seed(level, 1) == clues_for_seed(level, 1)
-  expect clues_for_seed(level, 1) != clues_for_seed(level, 2)
+  square = Square.of(numbers(7), plain.cyclic_rows(7))
+  var rng = random.new(1), same = random.new(1), other = random.new(2)
+  clues = make_puzzle(square, edit rng, level).clues
+  expect make_puzzle(square, edit same, level).clues == clues
+  expect make_puzzle(square, edit other, level).clues != clues
 }
 
 // Choosing where to guess by the fewest ways alone, this one took over 100,000 guesses.
@@ -517,7 +502,7 @@ fn text_of_clues(puzzle: Puzzle<Char>) -> Text {
 fn made_from_seed(seed: Int, level: Level, max_guesses: GuessLimit) -> Text {
   var rng = random.new(seed)
   square = draw(letters(8), edit rng).square
-  puzzle = make_puzzle(square, edit rng, level, top_cells(2), max_guesses)
+  puzzle = make_puzzle(square, edit rng, level, cells_at([(0, 0), (0, 1)]), max_guesses)
   "{text_of_clues(puzzle)} {rng.below(1_000_000)}"
 }
 
@@ -535,6 +520,10 @@ fn cells_at(places: [(Size, Size)]) -> List<Cell> {
 }
 
 fn top_row(order: Size) -> List<Cell> { List.filled_by(order, column => Cell { row: 0, column }) }
+
+fn all_cells(order: Size) -> List<Cell> {
+  List.filled_by(order * order, i => Cell { row: i / order, column: i % order })
+}
 
 // Returns the clues that a seed gives for ABC/BCA/CAB, which are always easy and minimal.
 fn small_clues(seed: Int, level: Level, pins: [Cell], hidden: [Cell]) -> Text {
@@ -569,15 +558,24 @@ test "cells can be hidden and others pinned" (seed: Int) {
   expect small_clues(seed, each(Level.all), cells_at([(1, 0), (2, 1)]), hidden) == ".../B../.A."
 }
 
-// Checks that the call is refused for this reason, and leaves the generator as it was.
-fn expect_refused(square: Square<Char>, level: Level, pins: [Cell], hidden: [Cell], why: Refusal) {
+// Returns why no puzzle is made, and checks that a refusal leaves the generator as it was.
+fn puzzle_refusal(
+  rows: Str,
+  level: Level,
+  pins: [Cell],
+  hidden: [Cell],
+  max_guesses: GuessLimit = default_max_guesses,
+) -> Refusal? {
   var rng = random.new(1), unused = random.new(1)
-  expect make_puzzle(square, edit rng, level, pins, hidden: hidden) fails why
-  expect rng.next() == unused.next()
+  _ = make_puzzle(square_of(rows), edit rng, level, pins, max_guesses, hidden) catch refusal {
+    expect rng.next() == unused.next()
+    return refusal
+  }
+
+  none
 }
 
 test "a pin outside is refused first, then a hidden cell outside, then one that's pinned" {
-  square = square_of("ABC/BCA/CAB")
   cases: List<(List<Cell>, List<Cell>, Refusal)> = [
     (
       cells_at([(1, 1)]),
@@ -599,22 +597,13 @@ test "a pin outside is refused first, then a hidden cell outside, then one that'
       cells_at([(1, 0), (2, 2), (0, 0)]),
       :hidden_and_pinned(Cell { row: 2, column: 2 }),
     ),
-    (top_cells(1), top_cells(9), :hidden_and_pinned(Cell { row: 0, column: 0 })),
+    (cells_at([(0, 0)]), all_cells(3), :hidden_and_pinned(Cell { row: 0, column: 0 })),
   ]
 
   level = each(Level.all)
-  for (pins, hidden, why) in cases { expect_refused(square, level, pins, hidden, why) }
-}
-
-fn blanks_of(text: Str) -> List<Cell> {
-  var blanks = List<Cell>()
-  for row, clues in clues_of(text) {
-    for column, clue in clues {
-      if clue is none { blanks.push(Cell { row, column }) }
-    }
+  for (pins, hidden, why) in cases {
+    expect puzzle_refusal("ABC/BCA/CAB", level, pins, hidden) == why
   }
-
-  blanks
 }
 
 test "hidden cells that allow a second solution are refused at both levels" {
@@ -625,19 +614,19 @@ test "hidden cells that allow a second solution are refused at both levels" {
     ("ABCD/BADC/CDAB/DCBA", "..CD/..DC/CDAB/DCBA"),
   )
 
-  expect_refused(square_of(rows), :easy, [], blanks_of(shown), :hidden_not_easy)
-  expect_refused(square_of(rows), :any, [], blanks_of(shown), :hidden_ambiguous)
+  hidden = blanks_of(clues_of(shown))
+  expect puzzle_refusal(rows, :easy, [], hidden) == :hidden_not_easy
+  expect puzzle_refusal(rows, :any, [], hidden) == :hidden_ambiguous
 }
 
 test "hidden cells that leave one solution but no easy clues need level any, and guesses" {
-  var rng = random.new(1), unused = random.new(1)
-  square = square_of("CAEDB/ABCED/DCBAE/EDABC/BEDCA")
-  shown = ".A.D./..C../...AE/..AB./B...."
-  hidden = blanks_of(shown)
-  expect_refused(square, :easy, [], hidden, :hidden_not_easy)
-  expect make_puzzle(square, edit rng, :any, [], 0, hidden) fails :hidden_undecided
-  expect rng.next() == unused.next()
+  rows = "CAEDB/ABCED/DCBAE/EDABC/BEDCA"
+  hidden = blanks_of(clues_of(".A.D./..C../...AE/..AB./B...."))
+  expect puzzle_refusal(rows, :easy, [], hidden) == :hidden_not_easy
+  expect puzzle_refusal(rows, :any, [], hidden, 0) == :hidden_undecided
 
+  var rng = random.new(1)
+  square = square_of(rows)
   puzzle = make_puzzle(square, edit rng, :any, hidden: hidden)
   expect hidden.all(cell => puzzle.clues[cell.row][cell.column] is none)
   expect puzzle.is_known_minimal and not puzzle.is_easy
@@ -686,9 +675,9 @@ test "README.md's puzzle is the same with no list of hidden cells, and with an e
   var rng = random.new(2027)
   square = draw(letters(5), edit rng).square
   puzzle = if each(false, true) {
-    make_puzzle(square, edit rng, :easy, pins: top_cells(1), hidden: [])
+    make_puzzle(square, edit rng, :easy, pins: cells_at([(0, 0)]), hidden: [])
   } else {
-    make_puzzle(square, edit rng, :easy, pins: top_cells(1))
+    make_puzzle(square, edit rng, :easy, pins: cells_at([(0, 0)]))
   }
 
   expect text_of_clues(puzzle) == "D.B../...D./CE.../....E/....A"
@@ -715,43 +704,34 @@ test "the one cell of the smallest square can be hidden" {
   expect text_of_clues(puzzle) == "."
 }
 
-// What comes of hiding the blanks of `shown`, with a limit of 0.
-fn hiding_without_guesses(rows: Str, shown: Str, level: Level) -> Refusal? {
-  var rng = random.new(1), unused = random.new(1)
-  _ = make_puzzle(square_of(rows), edit rng, level, [], 0, blanks_of(shown)) catch refusal {
-    expect rng.next() == unused.next()
-    return refusal
-  }
+test "with a limit of 0, a plain swap is refused at both levels, and easy clues are accepted" {
+  cyclic = "ABCDE/BCDEA/CDEAB/DEABC/EABCD"
+  (rows, shown, has_swap) = each(
+    ("ABCD/BADC/CDAB/DCBA", "..CD/..DC/CDAB/DCBA", true),
+    ("ABC/BCA/CAB", "..C/..A/CAB", false),
+    (cyclic, "ABCDE/...../CDEAB/DEABC/.....", true),
+    (cyclic, ".BC.E/.CD.A/.DE.B/.EA.C/.AB.D", true),
+    (cyclic, "..CDE/.CDE./CDE../DE..C/E..CD", true),
+    (cyclic, "ABCDE/...../CDEAB/DEABC/EABCD", false),
+  )
 
-  none
-}
-
-test hiding_without_guesses {
-  "ABCD/BADC/CDAB/DCBA", "..CD/..DC/CDAB/DCBA", :any                     => :hidden_ambiguous
-  "ABCD/BADC/CDAB/DCBA", "..CD/..DC/CDAB/DCBA", :easy                    => :hidden_not_easy
-  "ABC/BCA/CAB", "..C/..A/CAB", :any                                     => none
-  "ABC/BCA/CAB", "..C/..A/CAB", :easy                                    => none
-  "ABCDE/BCDEA/CDEAB/DEABC/EABCD", "ABCDE/...../CDEAB/DEABC/.....", :any => :hidden_ambiguous
-  "ABCDE/BCDEA/CDEAB/DEABC/EABCD", ".BC.E/.CD.A/.DE.B/.EA.C/.AB.D", :any => :hidden_ambiguous
-  "ABCDE/BCDEA/CDEAB/DEABC/EABCD", "..CDE/.CDE./CDE../DE..C/E..CD", :any => :hidden_ambiguous
-  "ABCDE/BCDEA/CDEAB/DEABC/EABCD", "ABCDE/...../CDEAB/DEABC/EABCD", :any => none
+  (level, why) = each((Level.easy, Refusal.hidden_not_easy), (Level.any, Refusal.hidden_ambiguous))
+  refusal = puzzle_refusal(rows, level, [], blanks_of(clues_of(shown)), 0)
+  expect if has_swap { refusal == why } else { refusal is none }
 }
 
 test "a hidden subsquare with a pinned cell is refused for the pin" {
-  var rng = random.new(1)
-  square = square_of("ABCD/BADC/CDAB/DCBA")
   pin = Cell { row: 1, column: 1 }
-  hidden = blanks_of("..CD/..DC/CDAB/DCBA")
-  expect make_puzzle(square, edit rng, each(Level.all), [pin], 0, hidden) fails :hidden_and_pinned(
-    pin
-  )
+  hidden = blanks_of(clues_of("..CD/..DC/CDAB/DCBA"))
+  refusal = puzzle_refusal("ABCD/BADC/CDAB/DCBA", each(Level.all), [pin], hidden, 0)
+  expect refusal == :hidden_and_pinned(pin)
 }
 
 // Rows 4 and 6 and columns 9 and 27 are the subsquare.
 test "one subsquare among many hidden cells is refused as ambiguous" {
   var rng = random.new(43)
   square = draw(numbers(30), edit rng).square
-  var cells = List.filled_by(900, i => Cell { row: i / 30, column: i % 30 })
+  var cells = all_cells(30)
   rng.shuffle(edit cells)
   expect make_puzzle(
     square,

@@ -1,5 +1,6 @@
 import random
 import ./completion
+import ./helpers { blanks_of, guesses_needed }
 import ./plain_puzzles { Clues, solutions }
 
 fn random_pins(order: Size, edit rng: Rng) -> List<Cell> {
@@ -100,17 +101,6 @@ test "the limit is on the guesses for all the clues together" {
   expect not clues_for_seed(solution, :any, clues - 1, 1).is_known_minimal
 }
 
-fn blanks_of(clues: Clues) -> List<Cell> {
-  var blanks = List<Cell>()
-  for row, cells in clues {
-    for column, cell in cells {
-      if cell is none { blanks.push(Cell { row, column }) }
-    }
-  }
-
-  blanks
-}
-
 // What stands in the way, if these are all the cells that may be shown and guesses never run out.
 fn plain_obstacle(level: Level, shown: Clues) -> Obstacle? {
   match level {
@@ -183,10 +173,7 @@ test "even if checking the hidden cells uses up the limit, no clue stays that th
   var rng = random.new(1)
   for _ in 0..10 {
     (solution, shown) = hard_start(edit rng)
-    var limit = 0
-    while search.solve(shown, limit) is :undecided { limit += 1 }
-
-    blanked = make_clues(solution, :any, [], blanks_of(shown), limit, edit rng)
+    blanked = make_clues(solution, :any, [], blanks_of(shown), guesses_needed(shown), edit rng)
     expect_puzzle(blanked, solution, [])
     for fewer in with_one_fewer(blanked.clues, []) {
       expect plain_puzzles.with_forced_filled(fewer) != plain_puzzles.with_forced_filled(shown)
@@ -199,10 +186,9 @@ test "checking the hidden cells takes the guesses that solving would, out of the
   for _ in 0..10 {
     (solution, shown) = hard_start(edit rng)
     hidden = blanks_of(shown)
-    var limit = 0
-    while search.solve(shown, limit) is :undecided {
-      expect make_clues(solution, :any, [], hidden, limit, edit rng) fails :undecided
-      limit += 1
+    limit = guesses_needed(shown)
+    for lower in 0..limit {
+      expect make_clues(solution, :any, [], hidden, lower, edit rng) fails :undecided
     }
 
     // With all but one clue pinned, that one can only be settled if it needs no more guesses.
@@ -243,9 +229,7 @@ test "hidden cells in a few columns or symbols are refused with the guesses that
     (View.symbols.turn_grid(View.columns.turn_grid(square)), turned)
   }
 
-  var limit = 0
-  while search.solve(shown, limit) is :undecided { limit += 1 }
-
+  limit = guesses_needed(shown)
   if search.solve(shown, limit) is :several(_, _) {
     expect make_clues(solution, :any, [], blanks_of(shown), limit, edit rng) fails :ambiguous
   }

@@ -1,5 +1,6 @@
 import random { Rng }
 import ./completion
+import ./helpers { guesses_needed }
 import ./plain { is_latin_square, numbers }
 import ./plain_puzzles { Clues, clues_of, scattered_clues, solutions, some_of }
 
@@ -54,18 +55,9 @@ test "a verdict that's decided stays the same as the limit is raised" (seed: Int
   square = completion.complete([], 7, edit rng)
   for clues in [scattered_clues(7, edit rng), some_of(square.rows, 0.4, edit rng)] {
     final = solve(clues, Int.max_value())
-    var limit = 0
-    while solve(clues, limit) is :undecided { limit += 1 }
-
-    for higher in limit..limit + 3 { expect solve(clues, higher) == final }
+    needed = guesses_needed(clues)
+    for limit in needed..needed + 3 { expect solve(clues, limit) == final }
   }
-}
-
-fn guesses_needed(clues: Clues) -> Int {
-  var limit = 0
-  while solve(clues, limit) is :undecided { limit += 1 }
-
-  limit
 }
 
 test guesses_needed {

@@ -181,56 +181,6 @@ fn name_clues<T: Key + Copy>(symbols: [T], numbered: [List<u32?>]) -> List<List<
   numbered.map(row => row.map(cell => cell.map(number => symbols[number])))
 }
 
-// Returns the clues as numbers, unless they have a fault for which `Square.of` refuses a square.
-fn check_clues<T: Key + Copy>(symbols: [T], clues: [List<T?>]) -> List<List<u32?>> fails Refusal {
-  claim succeeds == (can_start_clues(symbols, clues) and clues.size == symbols.size)
-  claim if fails refusal { is_first_clue_refusal(refusal, symbols, clues) }
-  claim if succeeds {
-    definitions.are_clues(result) and clues_stand_for(result, symbols, clues)
-  }
-
-  numbered = number_clues(symbols, clues)
-  proof numbering_keeps_clue_clashes(symbols, clues, numbered)
-  var cells = clashing_cells(numbered, symbols.size)
-  cells.retain(cell => numbered[cell.row][cell.column] is not none)
-  if not cells.is_empty() { fail :clash(cells) }
-  if clues.size < symbols.size { fail :too_few_rows }
-  numbered
-}
-
-fn number_clues<T: Key + Copy>(symbols: [T], clues: [List<T?>]) -> List<List<u32?>> fails Refusal {
-  claim succeeds == are_clue_rows(symbols, clues)
-  claim if succeeds {
-    clues_stand_for(result, symbols, clues) and symbols.size <= max_order
-  }
-
-  claim if fails refusal { is_first_clue_refusal(refusal, symbols, clues) }
-
-  numbers = number_symbols(symbols)
-  if clues.size > symbols.size { fail :too_many_rows }
-
-  var numbered = List<List<u32?>>()
-  for row, entries in clues {
-    invariant clues_stand_for(numbered, symbols, clues[..row])
-
-    if entries.size != symbols.size { fail :wrong_length(row) }
-
-    var line = List<u32?>.filled(entries.size, none)
-    for column, entry in entries {
-      invariant line.size == entries.size and every i in 0..line.size {
-        if i < column { stands_for(line[i], symbols, entries[i]) } else { line[i] is none }
-      }
-
-      symbol = entry else continue
-      line[column] = numbers.get(symbol) else fail :unknown_symbol(Cell { row, column })
-    }
-
-    numbered.push(line)
-  }
-
-  numbered
-}
-
 // The claims above are written in terms of these definitions, which are never compiled.
 
 // Whether the rows are a Latin square that keeps every clue.
@@ -342,66 +292,4 @@ pub spec fn is_first_cell_refusal(
       and hidden.first_where(c => pins.has(c)) == cell
     else => false
   }
-}
-
-// The rest are for clues what latin.stet's definitions are for rows.
-
-pub spec fn is_clue_row<T: Exact>(symbols: [T], row: [T?]) -> Bool {
-  row.size == symbols.size and every clue in row { is_clue(symbols, clue) }
-}
-
-pub spec fn is_clue<T: Exact>(symbols: [T], clue: T?) -> Bool {
-  if clue is some(symbol) { symbols.has(symbol) } else { true }
-}
-
-pub spec fn are_clue_rows<T: Exact>(symbols: [T], clues: [List<T?>]) -> Bool {
-  are_clue_rows_above(symbols, clues, clues.size)
-}
-
-pub spec fn are_clue_rows_above<T: Exact>(symbols: [T], clues: [List<T?>], row: Int) -> Bool {
-  are_distinct(symbols)
-    and row <= clues.size <= symbols.size
-    and every above in 0..row { is_clue_row(symbols, clues[above]) }
-}
-
-pub spec fn can_start_clues<T: Exact>(symbols: [T], clues: [List<T?>]) -> Bool {
-  are_clue_rows(symbols, clues) and every row in 0..clues.size, column in 0..symbols.size {
-    not clue_clashes_at(clues, row, column)
-  }
-}
-
-pub spec fn clue_clashes_at<T: Exact>(clues: [List<T?>], row: Int, column: Int) -> Bool {
-  clues[row][column] is not none and clashes_at(clues, row, column)
-}
-
-pub spec fn is_first_clue_refusal<T: Exact>(
-  refusal: Refusal,
-  symbols: [T],
-  clues: [List<T?>],
-) -> Bool {
-  match refusal {
-    :repeated_symbol(repeat) => is_first_repeat(repeat, symbols)
-    :too_many_rows => are_distinct(symbols) and clues.size > symbols.size
-    :wrong_length(row) => are_clue_rows_above(symbols, clues, row)
-      and row < clues.size
-      and clues[row].size != symbols.size
-    :unknown_symbol(cell) => are_clue_rows_above(symbols, clues, cell.row)
-      and cell.row < clues.size
-      and clues[cell.row].size == symbols.size
-      and clues[cell.row].find_where(clue => not is_clue(symbols, clue)) == cell.column
-    :clash(cells) => are_clue_rows(symbols, clues)
-      and not cells.is_empty()
-      and are_the_clue_clashes(cells, clues, symbols.size)
-    :too_few_rows => can_start_clues(symbols, clues) and clues.size < symbols.size
-    :pin_outside(_) | :hidden_outside(_) | :hidden_and_pinned(_) => false
-    :hidden_not_easy | :hidden_ambiguous | :hidden_undecided => false
-  }
-}
-
-pub spec fn are_the_clue_clashes<T: Exact>(cells: [Cell], clues: [List<T?>], order: Int) -> Bool {
-  are_in_reading_order(cells)
-    and (every cell in cells { cell.row < clues.size and cell.column < order })
-    and every row in 0..clues.size, column in 0..order {
-      blanking.lists(cells, row, column) == clue_clashes_at(clues, row, column)
-    }
 }

@@ -1,20 +1,17 @@
 // Times large clues whose verdict is plain, as their blanks are whole lines, or nearly.
 import latin { Cell, Square }
 import random
+import ./support { check, numbers }
 
 const time_limit = 10s
 
-fn check(holds: Bool, what: Str) {
-  if not holds { panic("expected {what}") }
-}
-
 fn drawn(order: Size, seed: Int) -> Square<Int> {
   var rng = random.new(seed)
-  latin.draw(List.filled_by(order, i => i), edit rng).square
+  latin.draw(numbers(order), edit rng).square
 }
 
 fn cyclic(order: Size) -> Square<Int> {
-  symbols = List.filled_by(order, i => i)
+  symbols = numbers(order)
   Square.of(symbols, symbols.map(row => symbols.map(column => (row + column) % order)))
 }
 

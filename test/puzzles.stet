@@ -1,12 +1,7 @@
 // Makes and solves puzzles at their real sizes, as another program would.
 import latin { Cell, Level, Puzzle }
 import random
-
-fn check(holds: Bool, what: Str) {
-  if not holds { panic("expected {what}") }
-}
-
-fn numbers(order: Size) -> List<Int> { List.filled_by(order, i => i) }
+import ./support { check, numbers }
 
 // Makes a puzzle with the default limit, and checks that solving it gives its square back.
 fn made_and_solved(

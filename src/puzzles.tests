@@ -4,6 +4,8 @@ import ./lettered { letter_clues, letters, square_of, text_of, text_of_clues }
 import ./plain { numbers }
 import ./plain_puzzles { clues_of }
 
+const five_rows = "CAEDB/ABCED/DCBAE/EDABC/BEDCA"
+
 fn cells_at(places: [(Size, Size)]) -> List<Cell> {
   places.map(((row, column)) => Cell { row, column })
 }
@@ -52,11 +54,18 @@ test "with no symbols and no rows, the one solution is the empty square" {
   expect solve(letters(0), []) is :one(only) and only.square.order() == 0 and only.is_easy
 }
 
-test "clues are solved in any symbols, and the default limit allows guesses" {
+test "clues are solved in any symbols" {
   teas: List<Text> = ["Keemun", "Assam"]
   expect solve(teas, [[none, "Keemun"], [none, none]]) is :one(only)
     and only.square.rows() == [["Assam", "Keemun"], ["Keemun", "Assam"]]
   expect solve(teas, [[none, none], [none, none]]) is :several(_, _)
+}
+
+test "the default limit allows guesses" {
+  teas: List<Text> = ["Keemun", "Assam", "Sencha"]
+  clues: List<List<Text?>> = [["Keemun", none, none], [none, none, none], [none, none, none]]
+  expect solve(teas, clues, 0) is :undecided
+  expect solve(teas, clues) is :several(_, _)
   expect default_max_guesses == 100_000
 }
 
@@ -332,6 +341,7 @@ test "hidden cells that allow a second solution are refused at both levels" {
     ("ABC/BCA/CAB", ".../.../..."),
     ("AB/BA", "../.."),
     ("ABCD/BADC/CDAB/DCBA", "..CD/..DC/CDAB/DCBA"),
+    (five_rows, "..E.B/ABCED/..B.E/EDABC/BEDCA"),  // Only this one has no plain swap.
   )
 
   hidden = blanks_of(clues_of(shown))
@@ -339,14 +349,28 @@ test "hidden cells that allow a second solution are refused at both levels" {
   expect puzzle_refusal(rows, :any, [], hidden) == :hidden_ambiguous
 }
 
+test "with no plain swap, hidden cells are undecided until the limit reaches a second solution" {
+  (rows, shown, needed) = each(
+    (five_rows, "..E.B/ABCED/..B.E/EDABC/BEDCA", 1),
+    // These lie in a few columns, so the limit has to hold for the turned search too.
+    ("FADECB/EDFCBA/DFEBAC/ACBDEF/CBAFDE/BECAFD", "...ECB/...CBA/...BAC/A..DEF/...FDE/.E.AFD", 4),
+  )
+
+  hidden = blanks_of(clues_of(shown))
+  for limit in 0..needed {
+    expect puzzle_refusal(rows, :any, [], hidden, limit) == :hidden_undecided
+  }
+
+  expect puzzle_refusal(rows, :any, [], hidden, needed) == :hidden_ambiguous
+}
+
 test "hidden cells that leave one solution but no easy clues need level any, and guesses" {
-  rows = "CAEDB/ABCED/DCBAE/EDABC/BEDCA"
   hidden = blanks_of(clues_of(".A.D./..C../...AE/..AB./B...."))
-  expect puzzle_refusal(rows, :easy, [], hidden) == :hidden_not_easy
-  expect puzzle_refusal(rows, :any, [], hidden, 0) == :hidden_undecided
+  expect puzzle_refusal(five_rows, :easy, [], hidden) == :hidden_not_easy
+  expect puzzle_refusal(five_rows, :any, [], hidden, 0) == :hidden_undecided
 
   var rng = random.new(1)
-  square = square_of(rows)
+  square = square_of(five_rows)
   puzzle = make_puzzle(square, edit rng, :any, hidden: hidden)
   expect hidden.all(cell => puzzle.clues[cell.row][cell.column] is none)
   expect puzzle.is_known_minimal and not puzzle.is_easy

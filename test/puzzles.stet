@@ -55,8 +55,15 @@ fn main() {
   // Nothing depends on the symbols fitting in one machine word.
   check(made_and_solved(65, :easy, 1, 120s).is_easy, "order 65 to be easy")
   for order in [30, 65] {
-    blanks = List.filled(order, List<Int?>.filled(order, none))
-    check(latin.solve(numbers(order), blanks) is :several(_, _), "a blank grid to have several")
+    var clues = List.filled(order, List<Int?>.filled(order, none))
+    check(latin.solve(numbers(order), clues) is :several(_, _), "a blank grid to have several")
+
+    // A blank grid needs no search, but one with a clue does.
+    clues[0][0] = 0
+    check(latin.solve(numbers(order), clues, 0) is :undecided, "one clue to need guesses")
+    start = Clock.monotonic()
+    check(latin.solve(numbers(order), clues) is :several(_, _), "one clue to leave several")
+    check(Clock.monotonic() - start < 10s, "one clue at order {order} to take under 10s")
   }
 
   for level in Level.all { _ = made_and_solved(30, level, 1, 30s, top_rows(1, 30)) }

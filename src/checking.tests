@@ -1,5 +1,5 @@
 import random
-import ./lettered { rows_of }
+import ./lettered { letter_clues, letters, rows_of }
 import ./plain { numbers }
 
 // Which refusal is given.
@@ -97,6 +97,24 @@ test "clues with no blanks are refused just as a square is" (seed: Int) {
   expect solve(symbols, clues) is :one(only) and only.square == square
 }
 
+test "a repeated symbol is refused before any fault in the clues" {
+  repeat = RepeatedSymbol { first: 0, second: 2 }
+  expect solve("ABA".char_list(), letter_clues("A.A/.Z./.../...")) fails :repeated_symbol(repeat)
+}
+
+test "a symbol that's none isn't a blank" {
+  var rng = random.new(1)
+  symbols: List<Int?> = [none, some(1)]
+  rows: List<List<Int?>> = [[none, some(1)], [some(1), none]]
+  expect Square.of(symbols, rows).rows() == rows
+  expect complete(symbols, rows[..1], edit rng).square.rows() == rows
+
+  twice: List<List<Int?>> = [[none, none]]
+  clash = Refusal.clash([Cell { row: 0, column: 0 }, Cell { row: 0, column: 1 }])
+  expect Square.of(symbols, twice) fails clash
+  expect complete(symbols, twice, edit rng) fails clash
+}
+
 // The message for a clash.
 
 test "a long message is cut short, but the refusal has every cell" {
@@ -107,6 +125,12 @@ test "a long message is cut short, but the refusal has every cell" {
   }
 
   panic("the rows were accepted")
+}
+
+test "blanks aren't counted among the cells that a message leaves out" {
+  filled = List.filled_by(13, i => Cell { row: i / 4, column: i % 4 })
+  expect solve(letters(4), letter_clues("AAAA/AAAA/AAAA/A...")) fails :clash(filled)
+  expect "{Refusal.clash(filled)}".ends_with("row 2, column 3; and 1 more")
 }
 
 test "a message names up to 12 cells, and only then says how many more there are" {

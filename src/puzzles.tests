@@ -39,15 +39,32 @@ test verdict_of {
   ".A.../..CE./.C..E/...BC/B....", 100_000 => "CAEDB/ABCED/DCBAE/EDABC/BEDCA, easy"
   ".A.D./..C../...AE/..AB./B....", 100_000 => "CAEDB/ABCED/DCBAE/EDABC/BEDCA, not easy"
   ".A.D./..C../...AE/..AB./B....", 0       => "undecided"
+  ".A.D./..C../...AE/..AB./B....", 1       => "undecided"
+  ".A.D./..C../...AE/..AB./B....", 2       => "CAEDB/ABCED/DCBAE/EDABC/BEDCA, not easy"
   "A.A/.../A.B", 100_000                   => "these cells clash: row 0, column 0; row 0, column 2; row 2, column 0"
   "A../.B.", 100_000                       => "there are fewer rows than symbols"
   "A.A/...", 100_000                       => "these cells clash: row 0, column 0; row 0, column 2"
   "A../.Z./...", 100_000                   => "row 1, column 1 isn't one of the symbols"
+  "A.A/.Z/...", 100_000                    => "row 1 doesn't have one cell for each symbol"
+  "A.A/.Z./..", 100_000                    => "row 1, column 1 isn't one of the symbols"
+  "A.A/.Z./.../...", 100_000               => "there are more rows than symbols"
   "../..", 0                               => "AB/BA and BA/AB"
   ".../BCA/...", 0                         => "ABC/BCA/CAB and CAB/BCA/ABC"
   "A../B../C..", 0                         => "ABC/BCA/CAB and ACB/BAC/CBA"
   "ABC/BCA/...", 0                         => "ABC/BCA/CAB, easy"
   "ABA/.../...", 0                         => "these cells clash: row 0, column 0; row 0, column 2"
+}
+
+test "whole symbols, and a blank grid, give the same two solutions in the same order" {
+  (text, first, second) = each(
+    ("..C/.C./C..", "BAC/ACB/CBA", "ABC/BCA/CAB"),
+    ("..../..../..../....", "DCBA/BACD/ABDC/CDAB", "CDAB/BACD/ABDC/DCBA"),
+  )
+
+  clues = letter_clues(text)
+  expect solve(letters(clues.size), clues, 0) is :several(a, b)
+    and text_of(a) == first
+    and text_of(b) == second
 }
 
 test "with no symbols and no rows, the one solution is the empty square" {
@@ -204,6 +221,14 @@ test "with every cell pinned, the clues are the whole square" {
   square = square_of("ABC/BCA/CAB")
   puzzle = make_puzzle(square, edit rng, each(Level.all), all_cells(3), each(0, 100_000))
   expect puzzle.clues == letter_clues("ABC/BCA/CAB") and puzzle.is_easy and puzzle.is_known_minimal
+}
+
+test "repeats and the order of the pins make no difference" {
+  var rng = random.new(1)
+  pins = each(cells_at([(0, 0), (4, 4)]), cells_at([(4, 4), (0, 0), (4, 4)]))
+  puzzle = make_puzzle(square_of(five_rows), edit rng, :any, pins)
+  expect text_of_clues(puzzle) == "C..D./..CE./..B.E/..A../....A"
+  expect puzzle.is_easy and puzzle.is_known_minimal
 }
 
 // Returns the clues that a seed gives for ABC/BCA/CAB, which are always easy and minimal.
@@ -375,6 +400,16 @@ test "hidden cells that leave one solution but no easy clues need level any, and
   expect hidden.all(cell => puzzle.clues[cell.row][cell.column] is none)
   expect puzzle.is_known_minimal and not puzzle.is_easy
   expect solve(letters(5), puzzle.clues) is :one(only) and only.square == square
+}
+
+test "if checking the hidden cells takes the whole limit, the puzzle isn't known to be minimal" {
+  shown = ".A.D./..C../...AE/..AB./B...."
+  hidden = blanks_of(clues_of(shown))
+  expect puzzle_refusal(five_rows, :any, [], hidden, 1) == :hidden_undecided
+
+  var rng = random.new(1)
+  puzzle = make_puzzle(square_of(five_rows), edit rng, :any, [], 2, hidden)
+  expect text_of_clues(puzzle) == shown and not puzzle.is_easy and not puzzle.is_known_minimal
 }
 
 test "with a limit of 0, a plain swap is refused at both levels, and easy clues are accepted" {

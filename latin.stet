@@ -14,7 +14,8 @@ part src/checking, src/puzzles, src/proofs/latin, src/proofs/puzzles
 
 import random { Rng }
 import ./src/blanking
-import ./src/clashes { are_in_reading_order, are_the_clashes, clashes_at, clashing_cells }
+import ./src/cells { are_apart, are_in_reading_order, are_within, lists }
+import ./src/clashes { are_the_clashes, clashes_at, clashing_cells }
 import ./src/clues as definitions
 import ./src/completion
 import ./src/grid { Grid, has_full_rows, is_latin, is_rectangle, max_order }
@@ -52,7 +53,7 @@ pub type Refusal =
   | hidden_ambiguous  // At level any, all such clues allow a second solution.
   | hidden_undecided  // It would take more guesses than the limit to say whether they do.
 
-pub type Cell = clashes.Cell
+pub type Cell = cells.Cell
 
 // Two positions in the list of symbols that hold the same one.
 pub data RepeatedSymbol { first: Size, second: Size }

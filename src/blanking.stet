@@ -7,10 +7,10 @@ part swaps, proofs/blanking
 
 import random { Rng }
 import ./board { Board }
-import ./clashes { Cell }
+import ./cells { Cell, are_apart, are_within, comes_before, lists }
 import ./clues {
-  are_clues, are_two_solutions, comes_before, filling_shows_what_is_easy, is_easy, is_only_solution,
-  is_solution, is_square, keeps, with_cell,
+  are_clues, are_two_solutions, filling_shows_what_is_easy, is_easy, is_only_solution, is_solution,
+  is_square, keeps, with_cell,
 }
 import ./grid { Grid }
 import ./needs { Entry, Need }
@@ -413,16 +413,4 @@ pub spec fn are_blank(cells: [Cell], clues: [List<u32?>]) -> Bool {
   is_square(clues, clues.size)
     and are_within(cells, clues.size)
     and every cell in cells { clues[cell.row][cell.column] is none }
-}
-
-pub spec fn are_apart(cells: [Cell], others: [Cell]) -> Bool {
-  every cell in cells { not lists(others, cell.row, cell.column) }
-}
-
-pub spec fn lists(cells: [Cell], row: Int, column: Int) -> Bool {
-  any cell in cells { cell.row == row and cell.column == column }
-}
-
-pub spec fn are_within(cells: [Cell], order: Int) -> Bool {
-  every cell in cells { cell.row < order and cell.column < order }
 }

@@ -2,9 +2,10 @@
 
 part proofs/board
 
+import ./cells { comes_before }
 import ./clues {
-  are_clues, comes_before, fits, follows_from, forced_fill_follows, has_forced, has_no_solution,
-  is_forced, is_full, is_solution, is_square, lines_have_every_symbol, with_cell,
+  are_clues, fits, follows_from, forced_fill_follows, has_forced, has_no_solution, is_forced,
+  is_full, is_solution, is_square, lines_have_every_symbol, with_cell,
 }
 import ./grid { Grid }
 import ./needs { Entry, Kind, Need, Needs, Tally, count_ways, is_set }

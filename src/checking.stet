@@ -260,6 +260,6 @@ pub spec fn are_the_clue_clashes<T: Exact>(cells: [Cell], clues: [List<T?>], ord
   are_in_reading_order(cells)
     and (every cell in cells { cell.row < clues.size and cell.column < order })
     and every row in 0..clues.size, column in 0..order {
-      blanking.lists(cells, row, column) == clue_clashes_at(clues, row, column)
+      lists(cells, row, column) == clue_clashes_at(clues, row, column)
     }
 }

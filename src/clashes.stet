@@ -1,10 +1,6 @@
 // Finds the cells that keep some rows from being part of a Latin square.
 
-pub data Cell { row: Size, column: Size }
-
-pub Cell is Shown {
-  fn text(self) -> Text { "row {@row}, column {@column}" }
-}
+import ./cells { Cell, are_in_reading_order, lists }
 
 // Returns each cell that has the same value as another in its row or column, in reading order.
 pub fn clashing_cells<T: Key + Copy>(rows: [List<T>], order: Size) -> List<Cell> {
@@ -56,23 +52,9 @@ pub spec fn are_the_clashes<T: Exact>(cells: [Cell], rows: [List<T>], order: Int
     and are_in_reading_order(cells)
     and every row in 0..rows.size {
       every column in 0..order {
-        if clashes_at(rows, row, column) {
-          any cell in cells { cell.row == row and cell.column == column }
-        }
+        if clashes_at(rows, row, column) { lists(cells, row, column) }
       }
     }
-}
-
-pub spec fn are_in_reading_order(cells: [Cell]) -> Bool {
-  every later in 0..cells.size {
-    every earlier in 0..later {
-      cells[earlier].is_before(cells[later].row, cells[later].column)
-    }
-  }
-}
-
-pub spec fn Cell.is_before(self, row: Int, column: Int) -> Bool {
-  @row < row or (@row == row and @column < column)
 }
 
 // Whether another cell in this one's row or column holds the same symbol.

@@ -134,8 +134,3 @@ pub spec fn follows_from(cells: [List<u32?>], clues: [List<u32?>]) -> Bool {
       if keeps(end, clues) and is_solution(rows, end) and not has_forced(end) { keeps(end, cells) }
     }
 }
-
-// Whether the first cell comes before the second in reading order.
-pub spec fn comes_before(row: Int, column: Int, other_row: Int, other_column: Int) -> Bool {
-  row < other_row or (row == other_row and column < other_column)
-}

@@ -1,5 +1,5 @@
 // What the tests of several modules share. Unlike the plain models, these use the package's code.
-import ./clashes { Cell }
+import ./cells { Cell }
 import ./plain_puzzles { Clues }
 import ./search
 

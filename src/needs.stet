@@ -6,7 +6,8 @@
 
 part proofs/needs
 
-import ./clues { are_clues, column_has, comes_before, holds, is_square, row_has }
+import ./cells { comes_before }
+import ./clues { are_clues, column_has, holds, is_square, row_has }
 import ./grid { max_order }
 
 // One symbol in one cell.

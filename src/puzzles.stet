@@ -93,7 +93,7 @@ pub fn make_puzzle<T: Key + Copy>(
   hidden: [Cell] = [],
 ) -> Puzzle<T> fails Refusal {
   spec symbols = square.symbols
-  claim if hidden.is_empty() { succeeds == blanking.are_within(pins, symbols.size) }
+  claim if hidden.is_empty() { succeeds == are_within(pins, symbols.size) }
   claim if succeeds {
     are_usable(pins, hidden, symbols.size) and can_hide(level, symbols, hidden, square.rows())
   }
@@ -272,9 +272,7 @@ pub spec fn is_first_puzzle_refusal<T: Exact>(
 
 // Whether the cells are all in the square, and none is both pinned and hidden.
 pub spec fn are_usable(pins: [Cell], hidden: [Cell], order: Int) -> Bool {
-  blanking.are_within(pins, order)
-    and blanking.are_within(hidden, order)
-    and blanking.are_apart(pins, hidden)
+  are_within(pins, order) and are_within(hidden, order) and are_apart(pins, hidden)
 }
 
 pub spec fn is_first_cell_refusal(
@@ -285,10 +283,10 @@ pub spec fn is_first_cell_refusal(
 ) -> Bool {
   match refusal {
     :pin_outside(pin) => pins.first_where(p => p.row >= order or p.column >= order) == pin
-    :hidden_outside(cell) => blanking.are_within(pins, order)
+    :hidden_outside(cell) => are_within(pins, order)
       and hidden.first_where(c => c.row >= order or c.column >= order) == cell
-    :hidden_and_pinned(cell) => blanking.are_within(pins, order)
-      and blanking.are_within(hidden, order)
+    :hidden_and_pinned(cell) => are_within(pins, order)
+      and are_within(hidden, order)
       and hidden.first_where(c => pins.has(c)) == cell
     else => false
   }

@@ -3,9 +3,10 @@
 // The order of the guesses never depends on how many are left, so a higher limit only carries the
 // same search further.
 import ./board { Board, Outcome }
+import ./cells { comes_before }
 import ./clues {
-  are_clues, are_two_solutions, are_whole_lines, comes_before, easy_means_one_solution,
-  has_no_solution, is_easy, is_full, is_only_solution, is_solution, is_square, keeps,
+  are_clues, are_two_solutions, are_whole_lines, easy_means_one_solution, has_no_solution, is_easy,
+  is_full, is_only_solution, is_solution, is_square, keeps,
 }
 import ./grid { Grid, is_latin }
 import ./needs { Entry, Kind, Need, Tally }

@@ -5,9 +5,8 @@
 
 part proofs/views
 
-import ./clues {
-  are_clues, comes_before, holds, is_full, is_solution, is_square, lines_have_every_symbol,
-}
+import ./cells { comes_before }
+import ./clues { are_clues, holds, is_full, is_solution, is_square, lines_have_every_symbol }
 import ./grid { Grid, is_latin, max_order }
 import ./needs { Entry }
 

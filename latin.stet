@@ -16,7 +16,7 @@ import random { Rng }
 import ./src/blanking
 import ./src/cells { are_apart, are_in_reading_order, are_within, lists }
 import ./src/clashes { are_the_clashes, clashes_at, clashing_cells }
-import ./src/clues as definitions
+import ./src/definitions
 import ./src/completion
 import ./src/grid { Grid, has_full_rows, is_latin, is_rectangle, max_order }
 import ./src/search

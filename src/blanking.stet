@@ -8,7 +8,7 @@ part swaps, proofs/blanking
 import random { Rng }
 import ./board { Board }
 import ./cells { Cell, are_apart, are_within, comes_before, lists }
-import ./clues {
+import ./definitions {
   are_clues, are_two_solutions, filling_shows_what_is_easy, is_easy, is_only_solution, is_solution,
   is_square, keeps, with_cell,
 }

@@ -3,7 +3,7 @@
 part proofs/board
 
 import ./cells { comes_before }
-import ./clues {
+import ./definitions {
   are_clues, fits, follows_from, forced_fill_follows, has_forced, has_no_solution, is_forced,
   is_full, is_solution, is_square, lines_have_every_symbol, with_cell,
 }

@@ -7,7 +7,7 @@
 part proofs/needs
 
 import ./cells { comes_before }
-import ./clues { are_clues, column_has, holds, is_square, row_has }
+import ./definitions { are_clues, column_has, holds, is_square, row_has }
 import ./grid { max_order }
 
 // One symbol in one cell.

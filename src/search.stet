@@ -4,7 +4,7 @@
 // same search further.
 import ./board { Board, Outcome }
 import ./cells { comes_before }
-import ./clues {
+import ./definitions {
   are_clues, are_two_solutions, are_whole_lines, easy_means_one_solution, has_no_solution, is_easy,
   is_full, is_only_solution, is_solution, is_square, keeps,
 }

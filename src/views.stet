@@ -6,7 +6,7 @@
 part proofs/views
 
 import ./cells { comes_before }
-import ./clues { are_clues, holds, is_full, is_solution, is_square, lines_have_every_symbol }
+import ./definitions { are_clues, holds, is_full, is_solution, is_square, lines_have_every_symbol }
 import ./grid { Grid, is_latin, max_order }
 import ./needs { Entry }
 

@@ -2,7 +2,7 @@
 // completed, and two rows that were blank can then be swapped.
 
 import random
-import ./clues {
+import ./definitions {
   are_clues, are_two_solutions, are_whole_columns, are_whole_lines, are_whole_rows, holds,
   is_solution,
 }

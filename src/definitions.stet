@@ -1,7 +1,7 @@
 // What the words about puzzles mean, for symbols that are the numbers from 0 up. Claims are written
 // in terms of these definitions, which are never compiled.
 
-part proofs/clues
+part proofs/definitions
 
 import ./grid { is_latin, max_order }
 

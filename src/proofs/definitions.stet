@@ -1,6 +1,6 @@
 // Why filling a forced blank loses no solution, and why the order of filling doesn't matter.
 
-part of clues
+part of definitions
 
 pub proof fn lines_have_every_symbol(rows: [List<u32>], line: Int, symbol: Int) {
   require is_latin(rows), 0 <= line < rows.size, 0 <= symbol < rows.size

@@ -156,7 +156,7 @@ pub fn complete<T: Key + Copy>(symbols: [T], rows: [List<T>], edit rng: Rng) -> 
 
   claim if succeeds { result.distribution == :not_uniform }
   claim if has_clash(symbols, rows) { fails Refusal.clash(_) }
-  claim if fails Refusal.clash(cells) { are_the_clashes(cells, rows, symbols.size) }
+  claim if fails Refusal.clash(cells) { are_the_clashes(cells, as_clues(rows), symbols.size) }
 
   grid = completion.complete(check_rows(symbols, rows), symbols.size, edit rng)
   Sample { square: Square { symbols, grid }, distribution: :not_uniform }
@@ -168,7 +168,7 @@ pub fn Square.of(symbols: [T], rows: [List<T>]) -> Square<T> fails Refusal {
   claim if fails refusal { is_first_refusal(refusal, symbols, rows) }
   claim if succeeds { result.symbols == symbols and result.rows() == rows }
   claim if has_clash(symbols, rows) { fails Refusal.clash(_) }
-  claim if fails Refusal.clash(cells) { are_the_clashes(cells, rows, symbols.size) }
+  claim if fails Refusal.clash(cells) { are_the_clashes(cells, as_clues(rows), symbols.size) }
 
   numbered = check_rows(symbols, rows)
   if rows.size < symbols.size { fail :too_few_rows }

@@ -1,4 +1,7 @@
 // Checks the symbols, rows and clues that a caller supplies, and replaces symbols by numbers.
+//
+// Full rows are just clues that have no blank, so both are checked by the same code, and refusals
+// are defined only for clues.
 
 part of latin
 
@@ -11,45 +14,14 @@ fn check_rows<T: Key + Copy>(symbols: [T], rows: [List<T>]) -> List<List<u32>> f
   }
 
   claim if has_clash(symbols, rows) { fails Refusal.clash(_) }
-  claim if fails Refusal.clash(cells) { are_the_clashes(cells, rows, symbols.size) }
+  claim if fails Refusal.clash(cells) { are_the_clashes(cells, as_clues(rows), symbols.size) }
 
-  numbered = number_rows(symbols, rows)
-  cells = clashing_cells(numbered, symbols.size)
-  proof numbering_keeps_clashes(numbered, symbols, rows)
-  if not cells.is_empty() { fail :clash(cells) }
-  numbered
+  numbered = number_entries(symbols, rows, symbol => some(symbol))
+  check_clashes(symbols, numbered, proof_only(as_clues(rows)))
+  numbered.map(row => row.map(number => number else never))
 }
 
-fn number_rows<T: Key + Copy>(symbols: [T], rows: [List<T>]) -> List<List<u32>> fails Refusal {
-  claim succeeds == are_full_rows(symbols, rows)
-  claim if succeeds { stand_for(result, symbols, rows) }
-  claim if fails refusal { is_first_refusal(refusal, symbols, rows) }
-  claim never fails Refusal.clash(_)
-
-  numbers = number_symbols(symbols)
-  if rows.size > symbols.size { fail :too_many_rows }
-
-  var numbered = List<List<u32>>()
-  for row, entries in rows {
-    invariant stand_for(numbered, symbols, rows[..row])
-
-    if entries.size != symbols.size { fail :wrong_length(row) }
-
-    var line = List<u32>()
-    for column, entry in entries {
-      invariant line.size == column
-        and every i in 0..column { line[i] < symbols.size and symbols[line[i]] == entries[i] }
-
-      line.push(numbers.get(entry) else fail :unknown_symbol(Cell { row, column }))
-    }
-
-    numbered.push(line)
-  }
-
-  numbered
-}
-
-// Returns the clues as numbers, unless they have a fault for which `Square.of` refuses a square.
+// Returns the clues as numbers, if they're a whole grid with no fault.
 fn check_clues<T: Key + Copy>(symbols: [T], clues: [List<T?>]) -> List<List<u32?>> fails Refusal {
   claim succeeds == (can_start_clues(symbols, clues) and clues.size == symbols.size)
   claim if fails refusal { is_first_clue_refusal(refusal, symbols, clues) }
@@ -57,39 +29,44 @@ fn check_clues<T: Key + Copy>(symbols: [T], clues: [List<T?>]) -> List<List<u32?
     definitions.are_clues(result) and clues_stand_for(result, symbols, clues)
   }
 
-  numbered = number_clues(symbols, clues)
-  proof numbering_keeps_clue_clashes(symbols, clues, numbered)
-  var cells = clashing_cells(numbered, symbols.size)
-  cells.retain(cell => numbered[cell.row][cell.column] is not none)
-  if not cells.is_empty() { fail :clash(cells) }
+  numbered = number_entries(symbols, clues, clue => clue)
+  check_clashes(symbols, numbered, proof_only(clues))
   if clues.size < symbols.size { fail :too_few_rows }
   numbered
 }
 
-fn number_clues<T: Key + Copy>(symbols: [T], clues: [List<T?>]) -> List<List<u32?>> fails Refusal {
-  claim succeeds == are_clue_rows(symbols, clues)
-  claim if succeeds {
-    clues_stand_for(result, symbols, clues) and symbols.size <= max_order
-  }
-
-  claim if fails refusal { is_first_clue_refusal(refusal, symbols, clues) }
-
+// Numbers rows or clues, unless they have a fault that comes before a clash. `clue_in` lends an
+// entry's symbol, or gives none for a blank, so that full rows needn't be copied as clues.
+//
+// The claims are on its callers. A clause here that called `clue_in` would keep other programs from
+// proving that the package doesn't panic, as test/add.sh would show.
+inline fn number_entries<T: Key + Copy, Entry: Key + Copy>(
+  symbols: [T],
+  rows: [List<Entry>],
+  clue_in: pure fn(Entry) -> read T?,
+) -> List<List<u32?>> fails Refusal {
   numbers = number_symbols(symbols)
-  if clues.size > symbols.size { fail :too_many_rows }
+  if rows.size > symbols.size { fail :too_many_rows }
 
   var numbered = List<List<u32?>>()
-  for row, entries in clues {
-    invariant clues_stand_for(numbered, symbols, clues[..row])
+  for row, entries in rows {
+    invariant numbered.size == row and every above in 0..row {
+      numbered[above].size == symbols.size
+        and rows[above].size == symbols.size
+        and every column in 0..symbols.size {
+          stands_for(numbered[above][column], symbols, clue_in(rows[above][column]))
+        }
+    }
 
     if entries.size != symbols.size { fail :wrong_length(row) }
 
     var line = List<u32?>.filled(entries.size, none)
     for column, entry in entries {
       invariant line.size == entries.size and every i in 0..line.size {
-        if i < column { stands_for(line[i], symbols, entries[i]) } else { line[i] is none }
+        if i < column { stands_for(line[i], symbols, clue_in(entries[i])) } else { line[i] is none }
       }
 
-      symbol = entry else continue
+      symbol = clue_in(entry) else continue
       line[column] = numbers.get(symbol) else fail :unknown_symbol(Cell { row, column })
     }
 
@@ -97,6 +74,22 @@ fn number_clues<T: Key + Copy>(symbols: [T], clues: [List<T?>]) -> List<List<u32
   }
 
   numbered
+}
+
+fn check_clashes<T: Key + Copy>(
+  symbols: [T],
+  numbered: [List<u32?>],
+  clues: ProofOnly<List<List<T?>>>,
+) fails Refusal {
+  proved require are_clue_rows(symbols, clues) and clues_stand_for(numbered, symbols, clues)
+  claim succeeds == can_start_clues(symbols, clues)
+  claim if fails refusal {
+    refusal is :clash(_) and is_first_clue_refusal(refusal, symbols, clues)
+  }
+
+  proof numbering_keeps_clashes(symbols, clues, numbered)
+  clashing = clashing_cells(numbered, symbols.size)
+  if not clashing.is_empty() { fail :clash(clashing) }
 }
 
 // Gives each symbol its position in the list as a number.
@@ -135,103 +128,7 @@ fn number_symbols<T: Key + Copy>(symbols: [T]) -> Map<T, u32> {
 
 // The claims above are written in terms of these definitions, which are never compiled.
 
-// Whether these are full rows of the symbols, and there's room for them all in a square.
-pub spec fn are_full_rows<T: Exact>(symbols: [T], rows: [List<T>]) -> Bool {
-  are_distinct(symbols)
-    and rows.size <= symbols.size
-    and every row in rows { is_full_row(symbols, row) }
-}
-
-pub spec fn is_full_row<T: Exact>(symbols: [T], row: [T]) -> Bool {
-  row.size == symbols.size and every entry in row { symbols.has(entry) }
-}
-
-pub spec fn can_start_square<T: Exact>(symbols: [T], rows: [List<T>]) -> Bool {
-  are_full_rows(symbols, rows) and every row in 0..rows.size {
-    every column in 0..symbols.size { not clashes_at(rows, row, column) }
-  }
-}
-
-pub spec fn has_clash<T: Exact>(symbols: [T], rows: [List<T>]) -> Bool {
-  are_full_rows(symbols, rows) and not can_start_square(symbols, rows)
-}
-
 // Whether this refusal applies, and none that comes before it in README.md's table does.
-pub spec fn is_first_refusal<T: Exact>(refusal: Refusal, symbols: [T], rows: [List<T>]) -> Bool {
-  match refusal {
-    :repeated_symbol(repeat) => is_first_repeat(repeat, symbols)
-    :too_many_rows => are_distinct(symbols) and rows.size > symbols.size
-    :wrong_length(row) => are_full_above(symbols, rows, row) and rows[row].size != symbols.size
-    :unknown_symbol(cell) => are_full_above(symbols, rows, cell.row)
-      and rows[cell.row].size == symbols.size
-      and is_first_unknown(symbols, rows[cell.row], cell.column)
-    :clash(cells) => has_clash(symbols, rows) and are_the_clashes(cells, rows, symbols.size)
-    :too_few_rows => can_start_square(symbols, rows) and rows.size < symbols.size
-    :pin_outside(_) | :hidden_outside(_) | :hidden_and_pinned(_) => false
-    :hidden_not_easy | :hidden_ambiguous | :hidden_undecided => false
-  }
-}
-
-// Whether the two positions hold the same symbol, and there's no repeat before the second.
-pub spec fn is_first_repeat<T: Exact>(repeat: RepeatedSymbol, symbols: [T]) -> Bool {
-  repeat.first < repeat.second < symbols.size
-    and symbols[repeat.first] == symbols[repeat.second]
-    and are_distinct(symbols[..repeat.second])
-}
-
-// Whether all that `are_full_rows` asks is true as far as the start of this row.
-pub spec fn are_full_above<T: Exact>(symbols: [T], rows: [List<T>], row: Int) -> Bool {
-  are_distinct(symbols)
-    and row < rows.size <= symbols.size
-    and every above in 0..row { is_full_row(symbols, rows[above]) }
-}
-
-pub spec fn is_first_unknown<T: Exact>(symbols: [T], row: [T], column: Int) -> Bool {
-  0 <= column < row.size
-    and not symbols.has(row[column])
-    and every left in 0..column { symbols.has(row[left]) }
-}
-
-// Whether each number is the position, among the symbols, of what the rows have in that cell.
-spec fn stand_for<T: Exact>(numbered: [List<u32>], symbols: [T], rows: [List<T>]) -> Bool {
-  numbered.size == rows.size
-    and has_full_rows(numbered, symbols.size)
-    and every row in 0..rows.size {
-      rows[row].size == symbols.size
-        and every column in 0..symbols.size { rows[row][column] == symbols[numbered[row][column]] }
-    }
-}
-
-// The rest are for clues what the definitions above are for rows.
-
-pub spec fn is_clue_row<T: Exact>(symbols: [T], row: [T?]) -> Bool {
-  row.size == symbols.size and every clue in row { is_clue(symbols, clue) }
-}
-
-pub spec fn is_clue<T: Exact>(symbols: [T], clue: T?) -> Bool {
-  if clue is some(symbol) { symbols.has(symbol) } else { true }
-}
-
-pub spec fn are_clue_rows<T: Exact>(symbols: [T], clues: [List<T?>]) -> Bool {
-  are_clue_rows_above(symbols, clues, clues.size)
-}
-
-pub spec fn are_clue_rows_above<T: Exact>(symbols: [T], clues: [List<T?>], row: Int) -> Bool {
-  are_distinct(symbols)
-    and row <= clues.size <= symbols.size
-    and every above in 0..row { is_clue_row(symbols, clues[above]) }
-}
-
-pub spec fn can_start_clues<T: Exact>(symbols: [T], clues: [List<T?>]) -> Bool {
-  are_clue_rows(symbols, clues) and every row in 0..clues.size, column in 0..symbols.size {
-    not clue_clashes_at(clues, row, column)
-  }
-}
-
-pub spec fn clue_clashes_at<T: Exact>(clues: [List<T?>], row: Int, column: Int) -> Bool {
-  clues[row][column] is not none and clashes_at(clues, row, column)
-}
-
 pub spec fn is_first_clue_refusal<T: Exact>(
   refusal: Refusal,
   symbols: [T],
@@ -246,7 +143,7 @@ pub spec fn is_first_clue_refusal<T: Exact>(
     :unknown_symbol(cell) => are_clue_rows_above(symbols, clues, cell.row)
       and cell.row < clues.size
       and clues[cell.row].size == symbols.size
-      and clues[cell.row].find_where(clue => not is_clue(symbols, clue)) == cell.column
+      and first_unknown(symbols, clues[cell.row]) == cell.column
     :clash(cells) => are_clue_rows(symbols, clues)
       and not cells.is_empty()
       and are_the_clue_clashes(cells, clues, symbols.size)
@@ -256,10 +153,107 @@ pub spec fn is_first_clue_refusal<T: Exact>(
   }
 }
 
+// Whether the two positions hold the same symbol, and there's no repeat before the second.
+pub spec fn is_first_repeat<T: Exact>(repeat: RepeatedSymbol, symbols: [T]) -> Bool {
+  repeat.first < repeat.second < symbols.size
+    and symbols[repeat.first] == symbols[repeat.second]
+    and are_distinct(symbols[..repeat.second])
+}
+
+spec fn first_unknown<T: Exact>(symbols: [T], row: [T?]) -> Int? {
+  row.find_where(clue => not is_clue(symbols, clue))
+}
+
+// Whether nothing is wrong with the clues, except that there may be too few rows.
+pub spec fn can_start_clues<T: Exact>(symbols: [T], clues: [List<T?>]) -> Bool {
+  are_clue_rows(symbols, clues) and every row in 0..clues.size, column in 0..symbols.size {
+    not clue_clashes_at(clues, row, column)
+  }
+}
+
+pub spec fn are_clue_rows<T: Exact>(symbols: [T], clues: [List<T?>]) -> Bool {
+  are_clue_rows_above(symbols, clues, clues.size)
+}
+
+// Whether the symbols are distinct, there's room for all the rows in a square, and each row above
+// this one is a row of symbols and blanks.
+pub spec fn are_clue_rows_above<T: Exact>(symbols: [T], clues: [List<T?>], row: Int) -> Bool {
+  are_distinct(symbols)
+    and row <= clues.size <= symbols.size
+    and every above in 0..row { is_clue_row(symbols, clues[above]) }
+}
+
+pub spec fn is_clue_row<T: Exact>(symbols: [T], row: [T?]) -> Bool {
+  row.size == symbols.size and every clue in row { is_clue(symbols, clue) }
+}
+
+pub spec fn is_clue<T: Exact>(symbols: [T], clue: T?) -> Bool {
+  if clue is some(symbol) { symbols.has(symbol) } else { true }
+}
+
+// These two let other programs use src/clashes.stet's definitions.
+pub spec fn clue_clashes_at<T: Exact>(clues: [List<T?>], row: Int, column: Int) -> Bool {
+  clashes_at(clues, row, column)
+}
+
 pub spec fn are_the_clue_clashes<T: Exact>(cells: [Cell], clues: [List<T?>], order: Int) -> Bool {
-  are_in_reading_order(cells)
-    and (every cell in cells { cell.row < clues.size and cell.column < order })
-    and every row in 0..clues.size, column in 0..order {
-      lists(cells, row, column) == clue_clashes_at(clues, row, column)
-    }
+  are_the_clashes(cells, clues, order)
+}
+
+// Whether each number is the position, among the symbols, of what the clues have in that cell.
+spec fn clues_stand_for<T: Exact>(numbered: [List<u32?>], symbols: [T], clues: [List<T?>]) -> Bool {
+  numbered.size == clues.size and every row in 0..clues.size {
+    numbered[row].size == symbols.size
+      and clues[row].size == symbols.size
+      and every column in 0..symbols.size {
+        stands_for(numbered[row][column], symbols, clues[row][column])
+      }
+  }
+}
+
+spec fn stands_for<T: Exact>(number: u32?, symbols: [T], clue: T?) -> Bool {
+  if number is some(n) {
+    n < symbols.size and clue is some(symbol) and symbol == symbols[n]
+  } else {
+    clue is none
+  }
+}
+
+// The rest say the same of full rows, by reading them as clues. Other programs can use the public
+// ones in their own claims, so those stay even if nothing here does.
+
+spec fn as_clues<T: Exact>(rows: [List<T>]) -> [List<T?>] { rows.map(row => as_clue_row(row)) }
+
+spec fn as_clue_row<T: Exact>(row: [T]) -> [T?] { row.map(symbol => some(symbol)) }
+
+pub spec fn is_first_refusal<T: Exact>(refusal: Refusal, symbols: [T], rows: [List<T>]) -> Bool {
+  is_first_clue_refusal(refusal, symbols, as_clues(rows))
+}
+
+pub spec fn can_start_square<T: Exact>(symbols: [T], rows: [List<T>]) -> Bool {
+  can_start_clues(symbols, as_clues(rows))
+}
+
+pub spec fn has_clash<T: Exact>(symbols: [T], rows: [List<T>]) -> Bool {
+  are_full_rows(symbols, rows) and not can_start_square(symbols, rows)
+}
+
+pub spec fn are_full_rows<T: Exact>(symbols: [T], rows: [List<T>]) -> Bool {
+  are_clue_rows(symbols, as_clues(rows))
+}
+
+pub spec fn are_full_above<T: Exact>(symbols: [T], rows: [List<T>], row: Int) -> Bool {
+  row < rows.size and are_clue_rows_above(symbols, as_clues(rows), row)
+}
+
+pub spec fn is_full_row<T: Exact>(symbols: [T], row: [T]) -> Bool {
+  is_clue_row(symbols, as_clue_row(row))
+}
+
+pub spec fn is_first_unknown<T: Exact>(symbols: [T], row: [T], column: Int) -> Bool {
+  first_unknown(symbols, as_clue_row(row)) == column
+}
+
+spec fn stand_for<T: Exact>(numbered: [List<u32>], symbols: [T], rows: [List<T>]) -> Bool {
+  clues_stand_for(as_clues(numbered), symbols, as_clues(rows))
 }

@@ -149,7 +149,7 @@ pub fn make_puzzle<T: Key + Copy>(
 
   clues = name_clues(square.symbols, blanked.clues)
   proof numbering_keeps_solutions(symbols, clues, blanked.clues)
-  proof numbering_keeps_clue_clashes(symbols, clues, blanked.clues)
+  proof numbering_keeps_clashes(symbols, clues, blanked.clues)
   Puzzle {
     clues,
     solution: square,

@@ -34,12 +34,3 @@ proof fn full_line_has_each_once<T: Exact>(symbols: [T], numbers: [u32], line: [
   pigeonhole_in_range(numbers, number => Int(number), 0, order)
   prove are_distinct(line)
 }
-
-proof fn numbering_keeps_clashes<T: Exact>(numbered: [List<u32>], symbols: [T], rows: [List<T>]) {
-  require are_distinct(symbols), stand_for(numbered, symbols, rows)
-  claim every row in 0..rows.size {
-    every column in 0..symbols.size {
-      clashes_at(numbered, row, column) == clashes_at(rows, row, column)
-    }
-  }
-}

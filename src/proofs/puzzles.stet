@@ -3,25 +3,7 @@
 
 part of latin
 
-spec fn stands_for<T: Exact>(number: u32?, symbols: [T], clue: T?) -> Bool {
-  if number is some(n) {
-    n < symbols.size and clue is some(symbol) and symbol == symbols[n]
-  } else {
-    clue is none
-  }
-}
-
-spec fn clues_stand_for<T: Exact>(numbered: [List<u32?>], symbols: [T], clues: [List<T?>]) -> Bool {
-  numbered.size == clues.size and every row in 0..clues.size {
-    numbered[row].size == symbols.size
-      and clues[row].size == symbols.size
-      and every column in 0..symbols.size {
-        stands_for(numbered[row][column], symbols, clues[row][column])
-      }
-  }
-}
-
-proof fn numbering_keeps_clue_clashes<T: Exact>(
+proof fn numbering_keeps_clashes<T: Exact>(
   symbols: [T],
   clues: [List<T?>],
   numbered: [List<u32?>],

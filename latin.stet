@@ -19,6 +19,8 @@ import ./src/clashes { are_the_clashes, clashes_at, clashing_cells }
 import ./src/definitions
 import ./src/completion
 import ./src/grid { Grid, has_full_rows, is_latin, is_rectangle, max_order }
+import ./src/hiding
+import ./src/levels
 import ./src/search
 import ./src/subsquares
 import ./src/walk { Walk }

@@ -1,31 +1,24 @@
 // Makes a puzzle's clues, by trying to blank each cell of its solution in turn.
 //
 // One turn for each cell is enough. If a clue can't be spared now, it can't be once others have
-// gone.
+// gone. It starts from the board that src/hiding.stet gives, on which the hidden cells are blank.
 
-part swaps, proofs/blanking
+part proofs/blanking
 
 import random { Rng }
 import ./board { Board }
 import ./cells { Cell, are_apart, are_within, comes_before, lists }
 import ./definitions {
-  are_clues, are_two_solutions, filling_shows_what_is_easy, is_easy, is_only_solution, is_solution,
-  is_square, keeps, with_cell,
+  are_clues, filling_shows_what_is_easy, is_easy, is_only_solution, is_solution, is_square, keeps,
+  with_cell,
 }
 import ./grid { Grid }
+import ./hiding { Obstacle, are_blank, can_hide, include_swap, stands_in_the_way }
+import ./levels { Level, more_clues_still_suit, suits }
 import ./needs { Entry, Need }
-import ./search { Finding, GuessLimit, Search, is_ahead, solve_turned }
-import ./subsquares
-import ./views { View }
+import ./search { Finding, GuessLimit, Search, is_ahead }
 
 pub data Blanked { clues: List<List<u32?>>, is_easy: Bool, is_known_minimal: Bool }
-
-pub type Level =
-  | easy  // The clues are easy, and blanking any one more would make them not easy.
-  | any   // They need not be easy, and blanking any one more would allow a second solution.
-
-// Why the hidden cells can't all be blank.
-pub type Obstacle = not_easy | ambiguous | undecided
 
 // Both levels first blank the clues that the others force. Those cost no guesses, so even if level
 // any soon reaches the limit, most of the clues that can go have gone.
@@ -59,20 +52,7 @@ pub fn make_clues(
 
   claim if succeeds and level is :easy { result.is_easy and result.is_known_minimal }
 
-  shown = clues_without(solution, hidden)
-  proof the_most_clues_decide(:easy, hidden, shown, solution.rows)
-  proof the_most_clues_decide(:any, hidden, shown, solution.rows)
-
-  // This comes before the board, which is slow to set up for a large square with many blanks.
-  if level is :any and find_swap(solution, shown, proof_only(hidden)) is not none {
-    fail :ambiguous
-  }
-
-  var board = Board.new(shown)
-  var search = Search.new(solution.order(), max_guesses)
-  check_start(edit board, edit search, solution, level)
-  proof clues_show_what_can_be_hidden(level, hidden, board.cells, solution.rows)
-
+  var (board, search) = hiding.hide(solution, level, hidden, max_guesses)
   turns = unpinned_cells(solution.order(), pins, edit rng)
   blank_while_forced(edit board, solution, turns)
   if level is :easy {
@@ -80,74 +60,8 @@ pub fn make_clues(
   }
 
   is_known_minimal = blank_while_unique(edit board, edit search, solution, turns)
-  is_still_easy = fills_itself(edit board, proof_only(solution.rows))
+  is_still_easy = board.fills_itself(proof_only(solution.rows))
   Blanked { clues: board.cells, is_easy: is_still_easy, is_known_minimal }
-}
-
-fn clues_without(solution: Grid, hidden: [Cell]) -> List<List<u32?>> {
-  proved require are_within(hidden, solution.rows.size)
-  claim are_clues(result) and is_all_but(result, solution.rows, hidden)
-
-  var shown = solution.as_clues()
-  for cell in hidden { shown[cell.row][cell.column] = none }
-
-  shown
-}
-
-// Fails unless the clues suit the level. If they don't, nor do any that have more blanks. It leaves
-// the board as it was.
-fn check_start(edit board: Board, edit search: Search, solution: Grid, level: Level)
-    fails Obstacle {
-  spec clues = old board.cells
-  proved require board.is_no_deeper_than(0) and is_solution(solution.rows, board.cells)
-  proved require search.has_order(board.cells.size)
-  claim board.is_no_deeper_than(0) and board.cells == clues and search.has_order(clues.size)
-  claim if succeeds {
-    is_only_solution(solution.rows, clues) and suits(level, clues, solution.rows)
-  }
-
-  claim if fails obstacle {
-    not is_easy(clues, solution.rows) and (obstacle is :not_easy) == (level is :easy)
-  }
-
-  claim if fails Obstacle.ambiguous { not is_only_solution(solution.rows, clues) }
-
-  if fills_itself(edit board, proof_only(solution.rows)) { return }
-  if level is :easy { fail :not_easy }
-
-  match find_other_solution(edit board, edit search, solution) {
-    :found(_) => fail :ambiguous
-    :out_of_guesses => fail :undecided
-    :no_more => {}
-  }
-}
-
-// Searches as `solve` would, but passes over the solution that's known. It leaves the board as it
-// was.
-//
-// A seed's puzzle depends on the guesses and the weights that this leaves. So a search of turned
-// clues has guesses of its own, and only counts if it finds a second solution.
-fn find_other_solution(edit board: Board, edit search: Search, solution: Grid) -> Finding {
-  proved require board.is_no_deeper_than(0) and is_solution(solution.rows, board.cells)
-  proved require search.has_order(board.cells.size) and not is_easy(board.cells, solution.rows)
-  claim board.is_no_deeper_than(0) and board.cells == old board.cells
-  claim search.has_order(board.order())
-  claim if result is :found(_) { not is_only_solution(solution.rows, board.cells) }
-  claim if result is :no_more { is_only_solution(solution.rows, board.cells) }
-
-  spec clues = board.cells
-  _ = board.fill_forced(1)
-  if solve_turned(board, search.guesses_left) is some(:several(a, b)) {
-    board.rewind(0)
-    return :found(if a == solution { b } else { a })
-  }
-
-  var untried = List<Entry>()
-  search.branch(board, edit untried)
-
-  finding = search.find(edit board, edit untried, solution, proof_only(clues))
-  board.rewind(0)
-  finding
 }
 
 // Returns the cells that aren't pinned, in a random order.
@@ -233,19 +147,6 @@ fn comes_back(
   is_filled
 }
 
-// Whether the clues are easy. It leaves the board as it was.
-fn fills_itself(edit board: Board, solution: ProofOnly<List<List<u32>>>) -> Bool {
-  proved require board.is_no_deeper_than(0) and is_solution(solution, board.cells)
-  claim board.is_no_deeper_than(0) and board.cells == old board.cells
-  claim result == is_easy(board.cells, solution)
-  claim if result { is_only_solution(solution, board.cells) }
-
-  outcome = board.fill_forced(1)
-  proof filling_shows_what_is_easy(old board.cells, board.cells, solution)
-  board.rewind(0)
-  outcome is :finished
-}
-
 // Returns whether every clue was settled before the guesses ran out.
 fn blank_while_unique(
   edit board: Board,
@@ -268,7 +169,7 @@ fn blank_while_unique(
 
     spec before = board.cells
     board.blank(cell.row, cell.column)
-    finding = find_second_solution(edit board, edit search, solution, cell)
+    finding = find_solution_differing_at(edit board, edit search, solution, cell)
     if finding is not :no_more {
       board.fill(entry_at(solution, cell), 0)
       prove board.cells == before
@@ -283,7 +184,7 @@ fn blank_while_unique(
 
 // The clues had one solution until this cell was blanked, so a second has to differ there. It
 // leaves the board as it was.
-fn find_second_solution(
+fn find_solution_differing_at(
   edit board: Board,
   edit search: Search,
   solution: Grid,
@@ -342,75 +243,4 @@ pub spec fn is_minimal(
       not suits(level, with_cell(clues, row, column, none), solution)
     }
   }
-}
-
-pub spec fn suits(level: Level, clues: [List<u32?>], solution: [List<u32>]) -> Bool {
-  match level {
-    :easy => is_easy(clues, solution)
-    :any => is_only_solution(solution, clues)
-  }
-}
-
-// Whether any clues at all that leave these cells blank would suit the level.
-pub spec fn can_hide(level: Level, hidden: [Cell], solution: [List<u32>]) -> Bool {
-  any clues: List<List<u32?>> { are_blank(hidden, clues) and suits(level, clues, solution) }
-}
-
-pub spec fn stands_in_the_way(
-  obstacle: Obstacle,
-  level: Level,
-  hidden: [Cell],
-  solution: [List<u32>],
-) -> Bool {
-  match obstacle {
-    :not_easy => level is :easy and not can_hide(:easy, hidden, solution)
-    :ambiguous => level is :any and not can_hide(:any, hidden, solution)
-    :undecided => level is :any and not can_hide(:easy, hidden, solution)
-  }
-}
-
-// Whether the cells include two whole rows, two whole columns, every cell of two symbols, or a 2 by
-// 2 subsquare.
-pub spec fn include_swap(cells: [Cell], solution: [List<u32>]) -> Bool {
-  order = solution.size
-  is_square(solution, order) and any a in 0..order, b in 0..order {
-    a != b and (include_lines(cells, solution, a, b) or include_subsquare(cells, solution, a, b))
-  }
-}
-
-pub spec fn include_lines(cells: [Cell], solution: [List<u32>], a: Int, b: Int) -> Bool {
-  order = solution.size
-  (every column in 0..order { lists(cells, a, column) and lists(cells, b, column) })
-    or (every row in 0..order { lists(cells, row, a) and lists(cells, row, b) })
-    or every row in 0..order, column in 0..order {
-      if solution[row][column] == a or solution[row][column] == b { lists(cells, row, column) }
-    }
-}
-
-pub spec fn include_subsquare(cells: [Cell], solution: [List<u32>], top: Int, bottom: Int) -> Bool {
-  any left in 0..solution.size, right in 0..solution.size {
-    is_hidden_subsquare(cells, solution, top, bottom, left, right)
-  }
-}
-
-pub spec fn is_hidden_subsquare(
-  cells: [Cell],
-  solution: [List<u32>],
-  top: Int,
-  bottom: Int,
-  left: Int,
-  right: Int,
-) -> Bool {
-  solution[top][left] == solution[bottom][right]
-    and solution[top][right] == solution[bottom][left]
-    and lists(cells, top, left)
-    and lists(cells, top, right)
-    and lists(cells, bottom, left)
-    and lists(cells, bottom, right)
-}
-
-pub spec fn are_blank(cells: [Cell], clues: [List<u32?>]) -> Bool {
-  is_square(clues, clues.size)
-    and are_within(cells, clues.size)
-    and every cell in cells { clues[cell.row][cell.column] is none }
 }

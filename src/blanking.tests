@@ -2,6 +2,7 @@ import random
 import ./completion
 import ./helpers { blanks_of, guesses_needed }
 import ./plain_puzzles { Clues, solutions }
+import ./views { View }
 
 fn random_pins(order: Size, edit rng: Rng) -> List<Cell> {
   var pins = List<Cell>()
@@ -100,6 +101,8 @@ test "the limit is on the guesses for all the clues together" {
     clues_for_seed(solution, :easy, 0, 1).clues.sum(row => row.count(cell => cell is not none))
   expect not clues_for_seed(solution, :any, clues - 1, 1).is_known_minimal
 }
+
+// The rest try src/hiding.stet too, through `make_clues`.
 
 // What stands in the way, if these are all the cells that may be shown and guesses never run out.
 fn plain_obstacle(level: Level, shown: Clues) -> Obstacle? {

@@ -4,8 +4,9 @@ part proofs/board
 
 import ./cells { comes_before }
 import ./definitions {
-  are_clues, fits, follows_from, forced_fill_follows, has_forced, has_no_solution, is_forced,
-  is_full, is_solution, is_square, lines_have_every_symbol, with_cell,
+  are_clues, fits, follows_from, forced_fill_follows, has_forced, has_no_solution,
+  filling_shows_what_is_easy, is_easy, is_only_solution, is_forced, is_full, is_solution, is_square,
+  lines_have_every_symbol, with_cell,
 }
 import ./grid { Grid }
 import ./needs { Entry, Kind, Need, Needs, Tally, count_ways, is_set }
@@ -101,6 +102,19 @@ pub fn Board.fill_forced(edit self, depth: Size) -> Outcome {
   }
 
   never
+}
+
+// Whether the clues are easy. It leaves the board as it was.
+pub fn Board.fills_itself(edit self, solution: ProofOnly<List<List<u32>>>) -> Bool {
+  proved require @is_no_deeper_than(0) and is_solution(solution, @cells)
+  claim @is_no_deeper_than(0) and @cells == old @cells
+  claim result == is_easy(@cells, solution)
+  claim if result { is_only_solution(solution, @cells) }
+
+  outcome = @fill_forced(1)
+  proof filling_shows_what_is_easy(old @cells, @cells, solution)
+  @rewind(0)
+  outcome is :finished
 }
 
 type Sweep = filled | none_forced | dead_end(Need)

@@ -68,7 +68,7 @@ pub fn solve<T: Key + Copy>(
   }
 }
 
-pub type Level = blanking.Level
+pub type Level = levels.Level
 
 // Clues that have exactly one solution. They're minimal if no clue that isn't pinned can be blanked
 // without making them not easy, at level easy, or allowing a second solution, at level any.
@@ -224,11 +224,11 @@ pub spec fn can_hide<T: Exact>(
   hidden: [Cell],
   solution: [List<T>],
 ) -> Bool {
-  blanking.can_hide(level, hidden, row_numbers(symbols, solution))
+  hiding.can_hide(level, hidden, row_numbers(symbols, solution))
 }
 
 pub spec fn include_swap<T: Exact>(symbols: [T], hidden: [Cell], solution: [List<T>]) -> Bool {
-  blanking.include_swap(hidden, row_numbers(symbols, solution))
+  hiding.include_swap(hidden, row_numbers(symbols, solution))
 }
 
 pub spec fn row_numbers<T: Exact>(symbols: [T], rows: [List<T>]) -> [List<u32>] {

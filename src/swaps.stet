@@ -1,6 +1,6 @@
 // Finds a second solution with no guesses, if the hidden cells can plainly be swapped.
 
-part of blanking
+part of hiding
 
 // `shown` is the solution with just the hidden cells blank.
 fn find_swap(solution: Grid, shown: [List<u32?>], hidden: ProofOnly<List<Cell>>) -> Grid? {

@@ -1,5 +1,4 @@
-// Why one turn for each cell leaves clues that are minimal, and why one check of the hidden cells
-// is enough.
+// Why one turn for each cell leaves clues that are minimal.
 
 part of blanking
 
@@ -25,50 +24,6 @@ spec fn are_needed(
   every cell in cells {
     clues[cell.row][cell.column] is none
       or not suits(level, with_cell(clues, cell.row, cell.column, none), solution)
-  }
-}
-
-proof fn more_clues_still_suit(
-  level: Level,
-  more: [List<u32?>],
-  fewer: [List<u32?>],
-  solution: [List<u32>],
-) {
-  require keeps(more, fewer), is_solution(solution, more)
-  claim if suits(level, fewer, solution) { suits(level, more, solution) }
-}
-
-// Whether the clues are the whole solution, but for blanks in just the hidden cells.
-spec fn is_all_but(clues: [List<u32?>], solution: [List<u32>], hidden: [Cell]) -> Bool {
-  is_solution(solution, clues) and every row in 0..clues.size, column in 0..clues.size {
-    (clues[row][column] is none) == lists(hidden, row, column)
-  }
-}
-
-proof fn clues_show_what_can_be_hidden(
-  level: Level,
-  hidden: [Cell],
-  clues: List<List<u32?>>,
-  solution: [List<u32>],
-) {
-  require are_blank(hidden, clues), suits(level, clues, solution)
-  claim can_hide(level, hidden, solution)
-}
-
-proof fn the_most_clues_decide(
-  level: Level,
-  hidden: [Cell],
-  most: List<List<u32?>>,
-  solution: [List<u32>],
-) {
-  require is_all_but(most, solution, hidden), are_within(hidden, solution.size)
-  claim if can_hide(level, hidden, solution) { suits(level, most, solution) }
-  claim if hidden.is_empty() { suits(level, most, solution) }
-
-  prove every clues: List<List<u32?>> {
-    if are_blank(hidden, clues) and suits(level, clues, solution) { suits(level, most, solution) }
-  } by {
-    more_clues_still_suit(level, most, clues, solution)
   }
 }
 

@@ -115,6 +115,8 @@ pub spec fn can_hide(level: Level, hidden: [Cell], solution: [List<u32>]) -> Boo
   any clues: List<List<u32?>> { are_blank(hidden, clues) and suits(level, clues, solution) }
 }
 
+// Whether this is a true reason not to hide the cells. It doesn't say how many guesses are enough,
+// but only that easy clues need none.
 pub spec fn stands_in_the_way(
   obstacle: Obstacle,
   level: Level,

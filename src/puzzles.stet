@@ -248,8 +248,7 @@ pub spec fn number_of<T: Exact>(symbols: [T], symbol: T) -> u32 {
   u32(min(symbols.find(symbol) else max_order, max_order))
 }
 
-// Whether this refusal applies, and none that comes before it in README.md's table does. It doesn't
-// say how many guesses are enough, but only that easy clues need none.
+// Whether this refusal applies, and none that comes before it in README.md's table does.
 pub spec fn is_first_puzzle_refusal<T: Exact>(
   refusal: Refusal,
   level: Level,
@@ -262,12 +261,14 @@ pub spec fn is_first_puzzle_refusal<T: Exact>(
     return is_first_cell_refusal(refusal, pins, hidden, symbols.size)
   }
 
-  match refusal {
-    :hidden_not_easy => level is :easy and not can_hide(:easy, symbols, hidden, solution)
-    :hidden_ambiguous => level is :any and not can_hide(:any, symbols, hidden, solution)
-    :hidden_undecided => level is :any and not can_hide(:easy, symbols, hidden, solution)
-    else => false
+  obstacle: hiding.Obstacle = match refusal {
+    :hidden_not_easy => :not_easy
+    :hidden_ambiguous => :ambiguous
+    :hidden_undecided => :undecided
+    else => return false
   }
+
+  hiding.stands_in_the_way(obstacle, level, hidden, row_numbers(symbols, solution))
 }
 
 // Whether the cells are all in the square, and none is both pinned and hidden.

@@ -3,6 +3,9 @@
 part of hiding
 
 // `shown` is the solution with just the hidden cells blank.
+//
+// The caller only asks whether there's a swap, but the swapped square is what proves that the cells
+// are ambiguous. It's built at most once, in order^2 steps, as `shown` was.
 fn find_swap(solution: Grid, shown: [List<u32?>], hidden: ProofOnly<List<Cell>>) -> Grid? {
   proved require are_clues(shown) and is_all_but(shown, solution.rows, hidden)
   claim if include_swap(hidden, solution.rows) { result is not none }

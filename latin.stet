@@ -22,6 +22,7 @@ import ./src/grid { Grid, has_full_rows, is_latin, is_rectangle, max_order }
 import ./src/hiding
 import ./src/levels
 import ./src/search
+import ./src/solving
 import ./src/subsquares
 import ./src/walk { Walk }
 

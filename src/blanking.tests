@@ -2,6 +2,7 @@ import random
 import ./completion
 import ./helpers { blanks_of, guesses_needed }
 import ./plain_puzzles { Clues, solutions }
+import ./solving
 import ./views { View }
 
 fn random_pins(order: Size, edit rng: Rng) -> List<Cell> {
@@ -160,7 +161,7 @@ fn hard_start(edit rng: Rng) -> (Grid, Clues) {
   loop {
     solution = completion.complete([], 7, edit rng)
     shown = plain_puzzles.some_of(solution.rows, 0.45, edit rng)
-    if search.solve(shown, 100_000) is :one(_, false) { return (solution, shown) }
+    if solving.solve(shown, 100_000) is :one(_, false) { return (solution, shown) }
   }
 }
 
@@ -233,7 +234,7 @@ test "hidden cells in a few columns or symbols are refused with the guesses that
   }
 
   limit = guesses_needed(shown)
-  if search.solve(shown, limit) is :several(_, _) {
+  if solving.solve(shown, limit) is :several(_, _) {
     expect make_clues(solution, :any, [], blanks_of(shown), limit, edit rng) fails :ambiguous
   }
 }
@@ -245,7 +246,7 @@ fn narrow_puzzle(seed: Int) -> Text {
   var rng = random.new(seed)
   loop {
     (solution, shown) = narrow_start(0.2, edit rng)
-    if search.solve(shown, 100_000) is not :one(_, false) { continue }
+    if solving.solve(shown, 100_000) is not :one(_, false) { continue }
 
     pins = unpinned_cells(24, [], edit rng).filter(cell => cell.column >= 4)
     var refused = 0

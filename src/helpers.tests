@@ -2,6 +2,7 @@
 import ./cells { Cell }
 import ./plain_puzzles { Clues }
 import ./search
+import ./solving
 
 pub fn blanks_of(clues: Clues) -> List<Cell> {
   var blanks = List<Cell>()
@@ -17,7 +18,7 @@ pub fn blanks_of(clues: Clues) -> List<Cell> {
 // The lowest limit with which solving these clues gives a verdict other than undecided.
 pub fn guesses_needed(clues: Clues) -> search.GuessLimit {
   var limit = 0
-  while search.solve(clues, limit) is :undecided { limit += 1 }
+  while solving.solve(clues, limit) is :undecided { limit += 1 }
 
   limit
 }

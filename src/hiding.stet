@@ -13,7 +13,8 @@ import ./definitions {
 import ./grid { Grid }
 import ./levels { Level, more_clues_still_suit, suits }
 import ./needs { Entry }
-import ./search { Finding, GuessLimit, Search, solve_turned }
+import ./search { Finding, GuessLimit, Search }
+import ./solving { solve_turned }
 import ./subsquares
 import ./views { View }
 

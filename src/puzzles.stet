@@ -59,7 +59,7 @@ pub fn solve<T: Key + Copy>(
 
   numbered = check_clues(symbols, clues)
   proof numbering_keeps_solutions(symbols, clues, numbered)
-  match search.solve(numbered, max_guesses) {
+  match solving.solve(numbered, max_guesses) {
     :no_solution => :no_solution
     :one(grid, was_easy) =>
       :one(OnlySolution { square: Square { symbols, grid }, is_easy: was_easy })

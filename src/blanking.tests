@@ -161,7 +161,7 @@ fn hard_start(edit rng: Rng) -> (Grid, Clues) {
   loop {
     solution = completion.complete([], 7, edit rng)
     shown = plain_puzzles.some_of(solution.rows, 0.45, edit rng)
-    if solving.solve(shown, 100_000) is :one(_, false) { return (solution, shown) }
+    if solving.solve(shown, 100_000) is :one(only) and not only.is_easy { return (solution, shown) }
   }
 }
 
@@ -246,7 +246,8 @@ fn narrow_puzzle(seed: Int) -> Text {
   var rng = random.new(seed)
   loop {
     (solution, shown) = narrow_start(0.2, edit rng)
-    if solving.solve(shown, 100_000) is not :one(_, false) { continue }
+    :one(only) = solving.solve(shown, 100_000) else continue
+    if only.is_easy { continue }
 
     pins = unpinned_cells(24, [], edit rng).filter(cell => cell.column >= 4)
     var refused = 0

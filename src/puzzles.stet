@@ -61,8 +61,8 @@ pub fn solve<T: Key + Copy>(
   proof numbering_keeps_solutions(symbols, clues, numbered)
   match solving.solve(numbered, max_guesses) {
     :no_solution => :no_solution
-    :one(grid, was_easy) =>
-      :one(OnlySolution { square: Square { symbols, grid }, is_easy: was_easy })
+    :one(only) =>
+      :one(OnlySolution { square: Square { symbols, grid: only.grid }, is_easy: only.is_easy })
     :several(a, b) => :several(Square { symbols, grid: a }, Square { symbols, grid: b })
     :undecided => :undecided
   }

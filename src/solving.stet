@@ -15,18 +15,18 @@ import ./search { GuessLimit, Search, is_ahead }
 import ./views { View }
 import ./whole_lines
 
-pub type Verdict =
-  | no_solution
-  | one(Grid, Bool)  // The Bool says whether the clues are easy.
-  | several(Grid, Grid)
-  | undecided
+// The public Verdict, case for case, but with Grids in place of Squares. If that were an alias of
+// one generic type, other programs could no longer write `latin.Verdict.undecided`.
+pub type GridVerdict = no_solution | one(OnlyGrid) | several(Grid, Grid) | undecided
 
-pub fn solve(take clues: List<List<u32?>>, max_guesses: GuessLimit) -> Verdict {
+pub data OnlyGrid { grid: Grid, is_easy: Bool }
+
+pub fn solve(take clues: List<List<u32?>>, max_guesses: GuessLimit) -> GridVerdict {
   spec given = old clues
   proved require are_clues(clues)
   claim if result is :no_solution { has_no_solution(given) }
-  claim if result is :one(grid, is_called_easy) {
-    is_only_solution(grid.rows, given) and is_called_easy == is_easy(given, grid.rows)
+  claim if result is :one(only) {
+    is_only_solution(only.grid.rows, given) and only.is_easy == is_easy(given, only.grid.rows)
   }
 
   claim if result is :several(a, b) {
@@ -35,7 +35,7 @@ pub fn solve(take clues: List<List<u32?>>, max_guesses: GuessLimit) -> Verdict {
 
   // Whatever the limit is, easy clues are solved.
   claim every rows: List<List<u32>> {
-    if is_easy(given, rows) { result is :one(_, true) }
+    if is_easy(given, rows) { result is :one(only) and only.is_easy }
   }
 
   claim if are_whole_lines(given) { result is :several(_, _) }
@@ -53,7 +53,7 @@ pub fn solve(take clues: List<List<u32?>>, max_guesses: GuessLimit) -> Verdict {
   }
 
   match outcome {
-    :finished => return :one(board.grid(), true)
+    :finished => return :one(OnlyGrid { grid: board.grid(), is_easy: true })
     :dead_end(_) => return :no_solution
     :stuck => {}
   }
@@ -65,7 +65,7 @@ pub fn solve(take clues: List<List<u32?>>, max_guesses: GuessLimit) -> Verdict {
 // Where needs are equally good, the search works along a row. That suits blanks in a few rows, but
 // blanks in a few columns or symbols can take a thousand times the guesses. So this solves those as
 // rows, and returns none for any others.
-pub fn solve_turned(board: Board, max_guesses: GuessLimit) -> Verdict? {
+pub fn solve_turned(board: Board, max_guesses: GuessLimit) -> GridVerdict? {
   proved require not is_full(board.cells)
   claim if result is some(verdict) { is_right_if_not_easy(verdict, board.cells) }
 
@@ -78,7 +78,7 @@ pub fn solve_turned(board: Board, max_guesses: GuessLimit) -> Verdict? {
   proof views.turning_keeps_solutions(view, board.cells, clues)
   match solve_by_guessing(edit turned, max_guesses, proof_only(clues)) {
     :no_solution => :no_solution
-    :one(grid, _) => :one(view.turn_grid(grid), false)
+    :one(only) => :one(OnlyGrid { grid: view.turn_grid(only.grid), is_easy: false })
     :several(a, b) => :several(view.turn_grid(a), view.turn_grid(b))
     :undecided => :undecided
   }
@@ -101,7 +101,7 @@ fn solve_by_guessing(
   edit board: Board,
   max_guesses: GuessLimit,
   clues: ProofOnly<List<List<u32?>>>,
-) -> Verdict {
+) -> GridVerdict {
   proved require board.has_clues(clues) and board.is_no_deeper_than(1) and not is_full(board.cells)
   proved require every rows: List<List<u32>> {
     if is_solution(rows, clues) { is_solution(rows, board.cells) }
@@ -124,7 +124,7 @@ fn solve_by_guessing(
 
   match search.find(edit board, edit untried, first, clues) {
     :found(second) => :several(first, second)
-    :no_more => :one(first, false)
+    :no_more => :one(OnlyGrid { grid: first, is_easy: false })
     :out_of_guesses => :undecided
   }
 }
@@ -132,10 +132,10 @@ fn solve_by_guessing(
 // The claims above are written in terms of this definition, which is never compiled.
 
 // Whether this is a true verdict on clues that aren't easy.
-pub spec fn is_right_if_not_easy(verdict: Verdict, clues: [List<u32?>]) -> Bool {
+pub spec fn is_right_if_not_easy(verdict: GridVerdict, clues: [List<u32?>]) -> Bool {
   match verdict {
     :no_solution => has_no_solution(clues)
-    :one(grid, is_called_easy) => is_only_solution(grid.rows, clues) and not is_called_easy
+    :one(only) => is_only_solution(only.grid.rows, clues) and not only.is_easy
     :several(a, b) => are_two_solutions(a.rows, b.rows, clues)
     :undecided => true
   }

@@ -8,8 +8,8 @@ fn expect_right_verdict(clues: Clues) {
   expected = solutions(clues)
   match solve(clues, 100_000) {
     :no_solution => { expect expected.is_empty() }
-    :one(grid, is_called_easy) => {
-      expect expected == [grid.rows] and is_called_easy == plain_puzzles.is_easy(clues)
+    :one(only) => {
+      expect expected == [only.grid.rows] and only.is_easy == plain_puzzles.is_easy(clues)
     }
     :several(first, second) => {
       expect expected.size == 2 and first.rows != second.rows

@@ -96,6 +96,20 @@ pub fn Needs.fits(self, entry: Entry) -> Bool {
     and @rows.is_open[entry.symbol][entry.row]
 }
 
+// Each of these three reads the tally whose first index is the kind of line that it counts, which
+// isn't always the tally of that name.
+
+// A cell's need is indexed first by its row, and is open if the cell is blank.
+pub fn Needs.count_unfinished_rows(self) -> Int { @cells.count_open_lines() }
+
+// A column's need is indexed first by that column, and is open if the column lacks a symbol.
+pub fn Needs.count_unfinished_columns(self) -> Int { @columns.count_open_lines() }
+
+// A row's need is indexed first by a symbol, and is open if the row lacks that symbol.
+pub fn Needs.count_unfinished_symbols(self) -> Int { @rows.count_open_lines() }
+
+fn Tally.count_open_lines(self) -> Int { @is_open.count(line => line.has(true)) }
+
 // Closes the three needs that an entry meets, or opens them again if they're closed.
 pub fn Needs.flip_all(edit self, entry: Entry) {
   proved require entry.is_within(@cells.is_open.size)

@@ -10,7 +10,7 @@ import ./definitions {
   is_full, is_only_solution, is_solution, keeps,
 }
 import ./grid { Grid }
-import ./needs { Entry, Tally }
+import ./needs { Entry }
 import ./search { GuessLimit, Search, is_ahead }
 import ./views { View }
 import ./whole_lines
@@ -87,14 +87,12 @@ pub fn solve_turned(board: Board, max_guesses: GuessLimit) -> GridVerdict? {
 // The view that puts the blanks in the fewest rows, if that's at most half as many as they're in
 // now. Scattered blanks would gain nothing by turning.
 fn narrow_view(board: Board) -> View? {
-  rows = count_open_lines(board.needs.cells)
-  columns = count_open_lines(board.needs.columns)
-  symbols = count_open_lines(board.needs.rows)
+  rows = board.needs.count_unfinished_rows()
+  columns = board.needs.count_unfinished_columns()
+  symbols = board.needs.count_unfinished_symbols()
   if min(columns, symbols) > rows / 2 { return none }
   if columns <= symbols { :columns } else { :symbols }
 }
-
-fn count_open_lines(tally: Tally) -> Int { tally.is_open.count(line => line.has(true)) }
 
 // Looks for two solutions of the clues, from a board that has lost none of them.
 fn solve_by_guessing(

@@ -1,7 +1,7 @@
-// Makes a puzzle's clues, by trying to blank each cell of its solution in turn.
+// Makes a puzzle's clues, by trying to blank the cells of its solution one by one.
 //
-// One turn for each cell is enough. If a clue can't be spared now, it can't be once others have
-// gone. It starts from the board that src/hiding.stet gives, on which the hidden cells are blank.
+// It starts from the board that src/hiding.stet gives, on which the hidden cells are blank. One try
+// for each cell is enough. If a clue can't be spared now, it can't be once others have gone.
 
 part proofs/blanking
 
@@ -53,13 +53,13 @@ pub fn make_clues(
   claim if succeeds and level is :easy { result.is_easy and result.is_known_minimal }
 
   var (board, search) = hiding.hide(solution, level, hidden, max_guesses)
-  turns = unpinned_cells(solution.order(), pins, edit rng)
-  blank_while_forced(edit board, solution, turns)
+  candidates = unpinned_cells(solution.order(), pins, edit rng)
+  blank_while_forced(edit board, solution, candidates)
   if level is :easy {
     return Blanked { clues: board.cells, is_easy: true, is_known_minimal: true }
   }
 
-  is_known_minimal = blank_while_unique(edit board, edit search, solution, turns)
+  is_known_minimal = blank_while_unique(edit board, edit search, solution, candidates)
   is_still_easy = board.fills_itself(proof_only(solution.rows))
   Blanked { clues: board.cells, is_easy: is_still_easy, is_known_minimal }
 }
@@ -96,19 +96,19 @@ fn unpinned_cells(order: Size, pins: [Cell], edit rng: Rng) -> List<Cell> {
 
 // Blanks each clue that filling forced blanks would bring back. If the clues are easy, those are
 // just the ones that they can lose and stay so.
-fn blank_while_forced(edit board: Board, solution: Grid, turns: [Cell]) {
+fn blank_while_forced(edit board: Board, solution: Grid, candidates: [Cell]) {
   spec was_easy = is_easy(old board.cells, solution.rows)
-  proved require is_puzzle(board, solution) and are_within(turns, board.cells.size)
+  proved require is_puzzle(board, solution) and are_within(candidates, board.cells.size)
   claim is_puzzle(board, solution) and is_easy(board.cells, solution.rows) == was_easy
-  claim lost_only(board.cells, old board.cells, turns)
-  claim are_needed(:easy, turns, board.cells, solution.rows)
+  claim lost_only(board.cells, old board.cells, candidates)
+  claim are_needed(:easy, candidates, board.cells, solution.rows)
 
-  for done, cell in turns {
+  for done, cell in candidates {
     invariant is_puzzle(board, solution) and is_easy(board.cells, solution.rows) == was_easy
-    invariant lost_only(board.cells, old board.cells, turns)
+    invariant lost_only(board.cells, old board.cells, candidates)
 
-    // Each cell that has had its turn is blank, or can't be spared.
-    invariant are_needed(:easy, turns[..done], board.cells, solution.rows)
+    // Each cell that has been tried is blank, or can't be spared.
+    invariant are_needed(:easy, candidates[..done], board.cells, solution.rows)
 
     if board.cells[cell.row][cell.column] is none { continue }
 
@@ -119,7 +119,7 @@ fn blank_while_forced(edit board: Board, solution: Grid, turns: [Cell]) {
       prove board.cells == before
     }
 
-    proof needed_clues_stay_needed(:easy, turns[..done], before, board.cells, solution.rows)
+    proof needed_clues_stay_needed(:easy, candidates[..done], before, board.cells, solution.rows)
   }
 }
 
@@ -152,18 +152,18 @@ fn blank_while_unique(
   edit board: Board,
   edit search: Search,
   solution: Grid,
-  turns: [Cell],
+  candidates: [Cell],
 ) -> Bool {
-  proved require is_puzzle(board, solution) and are_within(turns, board.cells.size)
+  proved require is_puzzle(board, solution) and are_within(candidates, board.cells.size)
   proved require search.has_order(board.cells.size)
-  claim is_puzzle(board, solution) and lost_only(board.cells, old board.cells, turns)
-  claim if result { are_needed(:any, turns, board.cells, solution.rows) }
+  claim is_puzzle(board, solution) and lost_only(board.cells, old board.cells, candidates)
+  claim if result { are_needed(:any, candidates, board.cells, solution.rows) }
 
-  for done, cell in turns {
-    invariant is_puzzle(board, solution) and lost_only(board.cells, old board.cells, turns)
+  for done, cell in candidates {
+    invariant is_puzzle(board, solution) and lost_only(board.cells, old board.cells, candidates)
 
-    // Each cell that has had its turn is blank, or can't be spared.
-    invariant are_needed(:any, turns[..done], board.cells, solution.rows)
+    // Each cell that has been tried is blank, or can't be spared.
+    invariant are_needed(:any, candidates[..done], board.cells, solution.rows)
 
     if board.cells[cell.row][cell.column] is none { continue }
 
@@ -176,7 +176,7 @@ fn blank_while_unique(
     }
 
     if finding is :out_of_guesses { return false }
-    proof needed_clues_stay_needed(:any, turns[..done], before, board.cells, solution.rows)
+    proof needed_clues_stay_needed(:any, candidates[..done], before, board.cells, solution.rows)
   }
 
   true

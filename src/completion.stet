@@ -118,12 +118,12 @@ fn find_path(
     first_choice = row + 1
   }
 
-  find_path_in_turn(columns, row, holders, start, edit picks)
+  find_path_in_order(columns, row, holders, start, edit picks)
 }
 
 // Like `find_path`, but each time that a column is reached, it picks its next symbol. It never runs
 // out, since it has one for each other column that could pick the symbol that it holds.
-fn find_path_in_turn(
+fn find_path_in_order(
   columns: [List<u32>],
   row: Size,
   holders: [u32?],

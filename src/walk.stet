@@ -181,9 +181,9 @@ fn Planes.apply(edit self, move: Move) -> Move {
 
   proof corners_hold_ones(self, move)
   back = Move {
-    row: turn(edit @row_of, move.column, move.symbol, move.row),
-    column: turn(edit @column_of, move.row, move.symbol, move.column),
-    symbol: turn(edit @symbol_at, move.row, move.column, move.symbol),
+    row: move_in_plane(edit @row_of, move.column, move.symbol, move.row),
+    column: move_in_plane(edit @column_of, move.row, move.symbol, move.column),
+    symbol: move_in_plane(edit @symbol_at, move.row, move.column, move.symbol),
   }
 
   spec order = @symbol_at.size
@@ -201,7 +201,7 @@ fn Planes.apply(edit self, move: Move) -> Move {
 
 // Makes a move in one plane, which is indexed along x and y and holds positions along z. Returns
 // the z edge as it's seen from the box's far corner.
-fn turn(edit plane: Plane, x: Edge, y: Edge, z: Edge) -> Edge {
+fn move_in_plane(edit plane: Plane, x: Edge, y: Edge, z: Edge) -> Edge {
   spec order = old plane.size
   proved require has_full_rows(plane, plane.size)
   proved require x.fits(plane.size) and y.fits(plane.size) and z.fits(plane.size)

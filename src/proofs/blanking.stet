@@ -1,4 +1,4 @@
-// Why one turn for each cell leaves clues that are minimal.
+// Why one try for each cell leaves clues that are minimal.
 
 part of blanking
 

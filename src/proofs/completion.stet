@@ -81,7 +81,7 @@ proof fn next_row_adds(columns: [List<u32>], row: Int, a: Int, b: Int) {
   )
 }
 
-// How many columns have this symbol in a filled row, or hold it, or have picked it in turn.
+// How many columns have this symbol in a filled row, or hold it, or have picked it in order.
 spec fn count_tried(columns: [List<u32>], picks: [Size], symbol: Int) -> Int {
   range_list(0, columns.size).count(column => has_tried(columns, picks, column, symbol))
 }

@@ -63,6 +63,7 @@ pub fn hide(
     }
   }
 
+  // These clues are themselves the evidence that the cells can be hidden.
   proof clues_show_what_can_be_hidden(level, hidden, board.cells, solution.rows)
   (board, search)
 }

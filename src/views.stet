@@ -98,10 +98,12 @@ pub fn View.swap_lines(self, grid: Grid, a: Size, b: Size) -> Grid {
   var turned = @turn_grid(grid)
   spec before = turned.rows
   turned.swap_rows(a, b)
-  proof turning_twice_undoes_it(self, grid.rows)
+  proof turning_twice_undoes_it(self, grid.rows)  // Without the swap, the grid would come back.
   proof turning_moves_entries(self, grid.rows)
   proof turning_moves_entries(self, turned.rows)
   swapped = @turn_grid(turned)
+
+  // An entry in any other line stays where it was in the turned grid, so it comes back unchanged.
   prove every row in 0..order, column in 0..order {
     swapped.rows[row][column] == grid.rows[row][column]
       or @line_of(row, column, grid.rows[row][column]) == a
